@@ -1,0 +1,22 @@
+# Notes
+
+## Open questions about the spec
+- **What does the frame allow?** We take the frame's height as the drop from the bar to the ground,
+  and keep the bottom of every conker 10 mm above it. `--clearance` changes that gap.
+- **Does a string's length include its knots?** No. It runs from the bar to the top of the conker,
+  since that is what sets the timing. The cutting list says to leave extra for tying.
+- **Should air slow the conkers?** The family gives no weights, so it doesn't. Real swings shrink,
+  and a wide release then runs a little faster than predicted.
+
+## Rules that always hold
+1. With ideal strings, each conker makes exactly one more swing per cycle than the one before it.
+2. No conker hits the ground: every string, ideal or rounded, fits the frame with its conker on it.
+3. An ideal string really gives its number of swings, at the angle that we release it from.
+4. Every length on the cutting list is a mark on our ruler, and no mark is nearer the ideal length.
+5. A grouping is announced at an exact fraction of the cycle, and the ideal row is then in just
+   those groups.
+6. The rounded animation swings precisely the lengths on the cutting list.
+
+## Other rules
+- A swing is there and back.
+- A conker is a uniform ball that turns with its weightless string. Gravity is 9.80665 m/s².
