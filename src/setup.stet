@@ -25,3 +25,13 @@ pub data Setup {
 }
 
 pub fn Setup.radians(self) -> F64 { F64(@angle).to_radians() }
+
+// A length with all of its digits, and no more.
+pub fn exact_text(length: Mm) -> Text { length.text().without_trailing_zeros() }
+
+// The setup in a sentence, so that a saved list or picture says what it was made for.
+pub fn Setup.summary(self) -> Text {
+  "{@diameters.size} conkers on a {exact_text(@frame)} mm frame, "
+    + "released from {@angle.text().without_trailing_zeros()}°, "
+    + "with a cycle of {@cycle} and a ruler marked every {exact_text(@ruler)} mm"
+}
