@@ -14,7 +14,7 @@ pub type Plan { pub readonly setup: Setup, pub readonly conkers: List<Conker> }
   claim every at, conker in @conkers { conker.diameter == @setup.diameters[at] }
   // Neighbours differ by exactly one swing per cycle.
   claim @conkers[0].swings >= 1
-  claim every at in 1..@conkers.size { @conkers[at].swings == @conkers[at - 1].swings + 1 }
+  claim every at, conker in @conkers { conker.swings == @conkers[0].swings + at }
   claim every conker in @conkers { clears_ground(@setup, conker) }
   claim every conker in @conkers { is_on_nearest_mark(@setup.ruler, conker) }
 

@@ -1,0 +1,110 @@
+// When the row of ideal strings falls into each pattern. By p/q of the cycle, each conker has made
+// p/q of a swing more than the one before it, so in lowest terms, every qth conker is in step.
+import ./plan { Conker, Plan }
+
+// The eye can't pick out more groups than this.
+const most_groups = 6
+
+// Every fraction with a denominator up to `most_groups` is a whole number of these.
+const ticks_per_cycle = 60
+
+pub data Fraction { numerator: Int, denominator: Int }
+  where 0 <= numerator <= denominator, denominator >= 1
+
+// In a snake, the row is spread evenly along one whole wave.
+pub type Pattern = line | snake | groups(Int)
+
+pub data Event { at: Fraction, pattern: Pattern }
+
+// Two conkers are in step when one has made a whole number of swings more than the other.
+spec fn in_step(a: Conker, b: Conker, at: Fraction) -> Bool {
+  (b.swings - a.swings) * at.numerator % at.denominator == 0
+}
+
+spec fn shows(row: [Conker], event: Event) -> Bool {
+  at = event.at
+  match event.pattern {
+    :line => every i in 0..row.size { row[i].swings * at.numerator % at.denominator == 0 }
+    :groups(count) => 2 <= count <= row.size and every i in 0..row.size {
+      every j in i..row.size { in_step(row[i], row[j], at) == ((j - i) % count == 0) }
+    }
+    :snake => at.denominator == row.size and every i in 1..row.size {
+      lead = (row[i].swings - row[i - 1].swings) * at.numerator
+      lead == 1 or lead == row.size - 1
+    }
+  }
+}
+
+// One cycle's patterns in order, from the release to the reunion.
+pub fn events(plan: Plan) -> List<Event> {
+  claim every event in result { shows(plan.conkers, event) }
+
+  size = plan.conkers.size
+  has_snakes = size >= 4  // Fewer conkers make no curve.
+  var found: List<Event> = [event_at(0, 1, :line)]
+  if has_snakes { found.push(event_at(1, size, :snake)) }
+  for tick in 1..ticks_per_cycle {
+    invariant every event in found { shows(plan.conkers, event) }
+
+    if grouping_at(plan, tick) is some(event) { found.push(event) }
+  }
+
+  if has_snakes { found.push(event_at(size - 1, size, :snake)) }
+  found.push(event_at(1, 1, :line))
+  found
+}
+
+fn grouping_at(plan: Plan, tick: Int) -> Event? {
+  require 0 < tick < ticks_per_cycle
+  claim if result is some(event) { shows(plan.conkers, event) }
+
+  common = tick.gcd(ticks_per_cycle)
+  count = ticks_per_cycle / common
+  if not is_worth_announcing(count, plan.conkers.size) { return none }
+
+  numerator = tick / common
+  prove count >= 2 and is_lowest(numerator, count) by { cases tick }
+  proof splits(plan, Fraction { numerator, denominator: count })
+  event_at(numerator, count, :groups(count))
+}
+
+spec fn is_lowest(numerator: Int, denominator: Int) -> Bool {
+  every factor in 2..=most_groups { numerator % factor != 0 or denominator % factor != 0 }
+}
+
+proof fn splits(plan: Plan, at: Fraction) {
+  require 2 <= at.denominator <= most_groups, is_lowest(at.numerator, at.denominator)
+  claim every i in 0..plan.conkers.size {
+    every j in i..plan.conkers.size {
+      in_step(plan.conkers[i], plan.conkers[j], at) == ((j - i) % at.denominator == 0)
+    }
+  } by {
+    cases at.denominator
+    cases at.numerator
+  }
+}
+
+fn event_at(numerator: Int, denominator: Int, pattern: Pattern) -> Event {
+  Event { at: Fraction { numerator, denominator }, pattern }
+}
+
+// A group needs two members, though even the shortest row visibly splits at half time.
+fn is_worth_announcing(groups: Int, conkers: Int) -> Bool {
+  groups == 2 or (groups <= most_groups and 2 * groups <= conkers)
+}
+
+pub fn Fraction.value(self) -> F64 { F64(@numerator) / F64(@denominator) }
+
+pub fn Fraction.label(self) -> Text {
+  if @denominator == 1 { "{@numerator}" } else { "{@numerator}/{@denominator}" }
+}
+
+pub fn Event.seconds(self, plan: Plan) -> F64 { plan.setup.cycle.float_seconds() * @at.value() }
+
+pub fn Event.title(self) -> Text {
+  match @pattern {
+    :line => if @at.numerator == 0 { "let go in line" } else { "back in line" }
+    :snake => "a snake"
+    :groups(count) => "{count} groups"
+  }
+}
