@@ -1,5 +1,6 @@
 // The text that the family takes to the garden.
 import unicode
+import ./motion
 import ./plan { Plan }
 import ./setup { exact_text }
 import ./timetable { Pattern }
@@ -9,7 +10,7 @@ pub fn text(plan: Plan) -> Text {
 }
 
 fn cutting_list(plan: Plan) -> Text {
-  var rows: List<List<Text>> = [["Conker", "Size mm", "Swings", "Ideal mm", "CUT mm"]]
+  var rows: List<List<Text>> = [["Conker", "Size mm", "Swings", "Ideal mm", "CUT mm", "Drift"]]
   for at, conker in plan.conkers {
     rows.push([
       "{at + 1}",
@@ -17,26 +18,44 @@ fn cutting_list(plan: Plan) -> Text {
       "{conker.swings}",
       F64(conker.ideal).to_fixed(3),
       exact_text(conker.cut),
+      signed(motion.drift(plan, conker)),
     ])
   }
 
   "CUTTING LIST\n"
-    + unicode.format_table(rows, List.filled(5, unicode.Align.right))
+    + unicode.format_table(rows, List.filled(6, unicode.Align.right))
     + "\nMeasure from the bar to the top of the conker, and leave extra string for the knots.\n"
+    + "Swings are there and back, per cycle. Drift is the swings that rounding gains in a cycle.\n"
+}
+
+fn signed(swings: F64) -> Text {
+  digits = swings.abs().to_fixed(3)
+  if digits == "0.000" { digits } else if swings < 0.0 { "-{digits}" } else { "+{digits}" }
+}
+
+test signed {
+  0.0124  => "+0.012"
+  -1.5    => "-1.500"
+  -0.0001 => "0.000"
 }
 
 fn what_to_watch(plan: Plan) -> Text {
-  var rows: List<List<Text>> = [["Cycle", "Seconds", "Pattern", "In step"]]
+  var rows: List<List<Text>> = [["Cycle", "Seconds", "Pattern", "As cut", "Scatter", "In step"]]
   for event in timetable.events(plan) {
+    scatter = motion.scatter(plan, event)
     rows.push([
       event.at.label(),
       event.seconds(plan).to_fixed(2),
       event.title(),
+      motion.verdict(event.pattern, scatter).name,
+      scatter.to_fixed(3),
       in_step(event.pattern, plan.conkers.size),
     ])
   }
 
-  "WHAT TO WATCH FOR\n" + unicode.format_table(rows, [:right, :right])
+  "WHAT TO WATCH FOR\n"
+    + unicode.format_table(rows, [:right, :right, :left, :left, :right])
+    + "\nScatter is how far rounding pulls the conkers out of the pattern, as a part of a swing.\n"
 }
 
 // Lists the conkers that swing together, as in "1 3 5 | 2 4".

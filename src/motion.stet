@@ -1,0 +1,70 @@
+// How the row moves, on ideal strings and on those from the cutting list.
+import ./pendulum
+import ./plan { Conker, Plan }
+import ./setup { Length }
+import ./timetable { Event }
+
+pub type Strings = ideal | rounded
+
+// A conker on one kind of string. Its period is in seconds.
+pub data Swinger { string: Length, diameter: Length, period: F64 }
+
+pub fn swinger(plan: Plan, conker: Conker, strings: Strings) -> Swinger {
+  // A rounded conker hangs on just the length that's cut, and that length sets its timing.
+  claim if strings is :rounded {
+    result.string == conker.cut
+      and result.diameter == conker.diameter
+      and identical(
+        result.period,
+        pendulum.period(F64(conker.cut), F64(conker.diameter), plan.setup.radians()),
+      )
+  }
+
+  diameter = conker.diameter
+  match strings {
+    :ideal => Swinger {
+      string: conker.ideal,
+      diameter,
+      period: plan.setup.cycle.float_seconds() / F64(conker.swings),
+    }
+    :rounded => Swinger {
+      string: conker.cut,
+      diameter,
+      period: pendulum.period(F64(conker.cut), F64(diameter), plan.setup.radians()),
+    }
+  }
+}
+
+// The swings that rounding gains in one cycle. It's negative if the string was rounded up.
+pub fn drift(plan: Plan, conker: Conker) -> F64 {
+  plan.setup.cycle.float_seconds() / swinger(plan, conker, :rounded).period - F64(conker.swings)
+}
+
+// How far rounding has pulled the conkers out of the event's pattern, as a part of one swing.
+// A drift that they all share only makes the pattern a little early or late, so it doesn't count.
+pub fn scatter(plan: Plan, event: Event) -> F64 {
+  shortest_arc(plan.conkers.map(conker => drift(plan, conker) * event.at.value()))
+}
+
+// The shortest arc that holds all of these points on a circle. Both are measured in whole turns.
+fn shortest_arc(turns: [F64]) -> F64 {
+  require not turns.is_empty()
+
+  points = turns.map(turn => turn.floor_mod(1.0)).sorted_by(point => point)
+  var arc = points[points.size - 1] - points[0]
+  for at in 1..points.size { arc = min(arc, 1.0 - (points[at] - points[at - 1])) }
+  arc
+}
+
+pub type Verdict = clear | ragged | lost
+
+// Judges a scatter against the gap between neighbouring groups. A line or a snake is judged as two
+// groups are, since half a swing is as far out of step as a conker can be.
+pub fn verdict(pattern: timetable.Pattern, scattered: F64) -> Verdict {
+  gap = match pattern {
+    :line | :snake => 0.5
+    :groups(count) => 1.0 / F64(count)
+  }
+
+  if scattered < gap / 4.0 { :clear } else if scattered < gap * 0.75 { :ragged } else { :lost }
+}
