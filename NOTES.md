@@ -28,3 +28,6 @@
   each other at the announced moment, and look like one in a still picture.
 - As cut, a pattern is clear while its scatter is under 1/4 of the gap between its groups, ragged
   under 3/4, and otherwise lost. For a line or a snake, that gap is half a swing.
+- The animation runs in real time, and the row is let go just once. So the rounded row drifts further
+  with each cycle, as a real one would. The cutting list's predictions are for the first cycle.
+- The cutting list is printed only once its animation has been saved.

@@ -1,10 +1,11 @@
 import cli
 import io
+import ./picture/picture
 import ./plan { Plan, Refusal }
 import ./report
 import ./setup { Cycle, Diameters, Gap, Length, Release, Setup }
 
-// Plans a pendulum wave of conkers, and prints the cutting list.
+// Plans a pendulum wave of conkers. Saves an animation of it, and prints the cutting list.
 data Options {
   diameters: Diameters,  // each conker's diameter in mm, from the longest string to the shortest
   frame: Length,         // the height of the bar above the ground
@@ -12,6 +13,7 @@ data Options {
   cycle: Cycle,          // how long until the row lines up again, such as 40s
   ruler: Length,         // the smallest step that you can measure
   clearance: Gap?,       // the gap to keep between a conker and the ground (10 by default)
+  svg: cli.File?,        // where to save the animation (conkers.svg by default)
 }
 
 Options is cli.Cli {
@@ -45,6 +47,13 @@ fn advice(refusal: Refusal) -> LogLine {
 fn main() -> u8 {
   options = cli.read<Options>("conkers") catch e { return cli.report(e) }
   planned = Plan(options.setup()) catch e { return io.report(1, "conkers: {advice(e)}") }
+
+  // Saving comes first, so that a new list is never left beside an old animation.
+  path: Path = options.svg?.path() else "conkers.svg"
+  io.save(path, picture.svg(planned)) catch e {
+    return io.report(3, "conkers: can't save the animation: {e}")
+  }
+
   io.write_stdout(report.text(planned)) catch e {
     return io.report(3, "conkers: the cutting list is incomplete: {e}")
   }

@@ -1,5 +1,7 @@
 // These tests run the real main on a simulated machine.
-import server/scenarios { CommandResult, run_command }
+import server/scenarios { CommandResult, check_all_or_nothing, read_file, run_command }
+import ./newton
+import ./samples { Family }
 
 const garden = "--frame 600 --angle 25 --cycle 40s --ruler 1 32 30 35 28 31 33 29 34 30 27 32 31"
 const garden_report: [u8] = embed "../test/golden/garden.txt"
@@ -57,5 +59,78 @@ test "one conker isn't a wave" with scenarios {
   with_tool(() => {
     expect run_command("--frame 600 --angle 25 --cycle 40s --ruler 1 32")
       == refusal(2, "DIAMETER: needs at least two conkers to make a wave (see --help)")
+  })
+}
+
+test "the animation is saved as conkers.svg, or where --svg says" with scenarios {
+  with_tool(() => {
+    expect run_command("{garden} --svg mine.svg").exit_code == 0
+    expect read_file("conkers.svg") is none
+    expect run_command(garden).exit_code == 0
+    expect read_file("conkers.svg") is some(svg) and svg.starts_with("<svg ")
+    expect read_file("conkers.svg") == read_file("mine.svg")
+  })
+}
+
+test "no list is printed unless its animation was saved" with scenarios {
+  with_tool(() => {
+    expect run_command("{garden} --svg shed/wave.svg")
+      == refusal(3, `can't save the animation: "shed/wave.svg": no such file or folder`)
+  })
+}
+
+test "whatever fails, the animation is the old one or the new one" with scenarios {
+  with_tool(() => {
+    expect run_command("{garden} --ruler 5").exit_code == 0
+    check_all_or_nothing(garden)
+  })
+}
+
+// The text that follows each `start`, up to the next `end`.
+fn fields(text: Str, start: Str, end: u8) -> List<Text> {
+  var found = List<Text>()
+  for at, piece in text.split_text(start).list() {
+    if at > 0 { found.push(piece.cut(end).0) }
+  }
+
+  found
+}
+
+fn number(text: Str) -> F64 { text.to_float() else panic("that's a number") }
+
+test "the saved animation swings the very lengths that were printed" (family: Family)
+    with scenarios {
+  given = family.setup()
+  sizes = given.diameters.map(diameter => "{diameter}").join(" ")
+  arguments =
+    "--frame {given.frame} --angle {given.angle} --cycle {given.cycle} --ruler {given.ruler}"
+  with_tool(() => {
+    run = run_command("{arguments} {sizes}")
+    if run.exit_code == 1 {
+      expect run.stdout == "" and read_file("conkers.svg") is none
+      return
+    }
+
+    svg = read_file("conkers.svg") else panic("a run that succeeds saves its animation")
+    (ideal, some(rounded)) = svg.cut_text(`id="rounded"`) else panic("there are two panels")
+    lengths = fields(rounded, `class="string" y2="`, '"')
+    periods = fields(rounded, `class="swing" style="animation-duration: `, 's')
+    ideal_periods = fields(ideal, `class="swing" style="animation-duration: `, 's')
+    expect lengths.size == given.diameters.size
+
+    degrees = F64(given.angle)
+    for at, diameter in given.diameters {
+      [_, size, swings, _, cut, _] = run.stdout.lines()[4 + at].words().list() else {
+        panic("a row of the cutting list has six cells")
+      }
+
+      expect number(size) == F64(diameter)
+      expect lengths[at] == cut
+      expect setup.Mm.read(cut) is some(length) and length % given.ruler == 0
+
+      quarter = number(periods[at]) / 4.0
+      expect newton.simulate_angle(number(cut), number(size), degrees, quarter).is_near(0.0, 1e-4)
+      expect (number(ideal_periods[at]) * number(swings)).is_near(given.cycle.float_seconds(), 1e-9)
+    }
   })
 }

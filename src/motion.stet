@@ -9,6 +9,9 @@ pub type Strings = ideal | rounded
 // A conker on one kind of string. Its period is in seconds.
 pub data Swinger { string: Length, diameter: Length, period: F64 }
 
+pub fn Swinger.radius(self) -> F64 { F64(@diameter) / 2.0 }
+pub fn Swinger.to_center(self) -> F64 { F64(@string) + @radius() }
+
 pub fn swinger(plan: Plan, conker: Conker, strings: Strings) -> Swinger {
   // A rounded conker hangs on just the length that's cut, and that length sets its timing.
   claim if strings is :rounded {

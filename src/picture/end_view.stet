@@ -1,0 +1,91 @@
+// The row to scale, as it's seen along the bar. The origin is the bar, and inside the scaled group
+// a unit is a millimetre, so each string is drawn with the very number that's on the cutting list.
+import markup
+import ../motion { Strings, Swinger }
+import ../pendulum
+import ../plan { Plan }
+import ../setup { exact_text }
+
+// The room to draw in, in pixels.
+const half_width = 220.0
+const height = 310.0
+
+// Every conker is let go from the same angle, so they differ only in how fast they play these.
+pub fn keyframes(plan: Plan) -> Html {
+  var frames = ""
+  for percent in 0..=100 {
+    angle = pendulum.angle_after(F64(percent) / 100.0, plan.setup.radians())
+    frames.add("{percent}% \{ transform: rotate({angle.to_degrees().to_fixed(5)}deg) }\n")
+  }
+
+  // A template can't put values in a style sheet. These are only our own numbers.
+  markup.any_html("<style>@keyframes swing \{\n{frames}}</style>")
+}
+
+pub fn draw(plan: Plan, strings: Strings) -> Html {
+  var shapes = List<Html>()
+  for conker in plan.conkers {
+    swinger = motion.swinger(plan, conker, strings)
+    shapes.push(swinging(plan, swinger, on_string(swinger)))
+  }
+
+  if strings is :rounded {
+    for conker in plan.conkers {
+      swinger = motion.swinger(plan, conker, :ideal)
+      shapes.push(swinging(plan, swinger, ring(swinger)))
+    }
+  }
+
+  zoom = pixels_per_mm(plan)
+  """
+    {frame(F64(plan.setup.frame) * zoom)}
+    <g transform="scale({zoom})">
+    {shapes}</g>
+    <circle r="6" fill="#8a6a3f"/>
+    """
+}
+
+// Both panels have the same scale. The ground is left out if it would make the conkers tiny.
+fn pixels_per_mm(plan: Plan) -> F64 {
+  var lowest = 0.0, widest = 0.0
+  for conker in plan.conkers {
+    radius = F64(conker.diameter) / 2.0
+    to_center = F64(max(conker.ideal, conker.cut)) + radius
+    lowest = max(lowest, to_center + radius)
+    widest = max(widest, to_center * plan.setup.radians().sin() + radius)
+  }
+
+  min(half_width / widest, height / min(F64(plan.setup.frame), 2.0 * lowest))
+}
+
+fn frame(ground: F64) -> Html {
+  foot = min(ground, height)
+  legs: Html = """
+    <path class="wood" opacity="0.45" d="M {-0.6 * foot} {foot} L 0 0 L {0.6 * foot} {foot}"/>
+    """
+
+  if ground > height + 1.0 { return legs }
+  """
+    {legs}<rect class="grass" x="-225" y="{ground}" width="450" height="{height + 12.0 - ground}" rx="5"/>
+    """
+}
+
+// A viewer that can't animate shows the `transform`, which is the moment of release.
+fn swinging(plan: Plan, swinger: Swinger, shape: Html) -> Html {
+  """
+    <g class="swing" style="animation-duration: {swinger.period}s" transform="rotate({F64(plan.setup.angle)})">{shape}</g>
+
+    """
+}
+
+fn on_string(swinger: Swinger) -> Html {
+  """
+    <line class="string" y2="{exact_text(swinger.string)}"/><use href="#conker" transform="translate(0 {swinger.to_center()}) scale({swinger.radius()})"/>
+    """
+}
+
+fn ring(swinger: Swinger) -> Html {
+  """
+    <circle class="ring" cy="{swinger.to_center()}" r="{swinger.radius()}"/>
+    """
+}

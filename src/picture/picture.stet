@@ -1,0 +1,43 @@
+// The animated SVG, with the ideal row beside the rounded one.
+//
+// It moves by CSS and not by SMIL, whose durations some browsers round to a millisecond. Over a
+// cycle, that error would be as large as the ruler's.
+import markup
+import ../motion { Strings }
+import ../plan { Plan }
+import ./end_view
+
+const look: Html = embed "look.html"
+
+pub fn svg(plan: Plan) -> Text {
+  page: Html = """
+    <svg xmlns="http://www.w3.org/2000/svg" viewBox="0 0 1000 500">
+    <title>Conkers in a pendulum wave</title>
+    {look}
+    {end_view.keyframes(plan)}
+    <rect width="100%" height="100%" fill="#f6ecd9"/>
+    <text class="title" x="500" y="42">Conkers in a pendulum wave</text>
+    <text x="500" y="66">{plan.setup.summary()}</text>
+    <g id="ideal" transform="translate(255 84)">{panel(plan, :ideal)}</g>
+    <g id="rounded" transform="translate(745 84)">{panel(plan, :rounded)}</g>
+    </svg>
+
+    """
+
+  page.xml()
+}
+
+// A panel's origin is the middle of its top edge.
+fn panel(plan: Plan, strings: Strings) -> Html {
+  (heading, note) = match strings {
+    :ideal => ("Ideal strings", "Each conker makes one more swing per cycle than the last")
+    :rounded => ("Rounded to the ruler", "Blue rings show where the ideal conkers are")
+  }
+
+  """
+    <rect class="card" x="-235" width="470" height="400" rx="10"/>
+    <text class="heading" y="28">{heading}</text>
+    <text class="small" y="46">{note}</text>
+    <g transform="translate(0 68)">{end_view.draw(plan, strings)}</g>
+    """
+}
