@@ -118,6 +118,12 @@ test "the saved animation swings the very lengths that were printed" (family: Fa
     ideal_periods = fields(ideal, `class="swing" style="animation-duration: `, 's')
     expect lengths.size == given.diameters.size
 
+    // From above, each conker is followed by its ideal ring, and both keep the same time.
+    from_above = fields(rounded, `class="sway" style="animation-duration: `, 's')
+    for at in 0..lengths.size {
+      expect from_above[2 * at] == periods[at] and from_above[2 * at + 1] == ideal_periods[at]
+    }
+
     degrees = F64(given.angle)
     for at, diameter in given.diameters {
       [_, size, swings, _, cut, _] = run.stdout.lines()[4 + at].words().list() else {

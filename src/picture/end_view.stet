@@ -5,21 +5,18 @@ import ../motion { Strings, Swinger }
 import ../pendulum
 import ../plan { Plan }
 import ../setup { exact_text }
+import ./keyframes
 
 // The room to draw in, in pixels.
 const half_width = 220.0
-const height = 310.0
+const height = 270.0
 
-// Every conker is let go from the same angle, so they differ only in how fast they play these.
-pub fn keyframes(plan: Plan) -> Html {
-  var frames = ""
-  for percent in 0..=100 {
-    angle = pendulum.angle_after(F64(percent) / 100.0, plan.setup.radians())
-    frames.add("{percent}% \{ transform: rotate({angle.to_degrees().to_fixed(5)}deg) }\n")
-  }
-
-  // A template can't put values in a style sheet. These are only our own numbers.
-  markup.any_html("<style>@keyframes swing \{\n{frames}}</style>")
+// Every conker is let go from the same angle, so they differ only in how fast they play this.
+pub fn animation(plan: Plan) -> Html {
+  keyframes.sampled(
+    "swing",
+    swings => "rotate({pendulum.angle_after(swings, plan.setup.radians()).to_degrees().to_fixed(5)}deg)",
+  )
 }
 
 pub fn draw(plan: Plan, strings: Strings) -> Html {

@@ -9,6 +9,8 @@ text { font: 14px Georgia, 'Times New Roman', serif; fill: #4a3524; text-anchor:
 .string { stroke: #8c7b66; stroke-width: 1; vector-effect: non-scaling-stroke }
 .ring { fill: none; stroke: #16889a; stroke-width: 1.5; vector-effect: non-scaling-stroke }
 .swing { animation: swing linear infinite }
+.sway { animation: sway linear infinite }
+.stretch { animation: stretch linear infinite }
 </style>
 <defs>
 <radialGradient id="gloss" cx="0.35" cy="0.4" r="0.7">

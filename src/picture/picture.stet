@@ -6,15 +6,17 @@ import markup
 import ../motion { Strings }
 import ../plan { Plan }
 import ./end_view
+import ./top_view
 
 const look: Html = embed "look.html"
 
 pub fn svg(plan: Plan) -> Text {
   page: Html = """
-    <svg xmlns="http://www.w3.org/2000/svg" viewBox="0 0 1000 500">
+    <svg xmlns="http://www.w3.org/2000/svg" viewBox="0 0 1000 634">
     <title>Conkers in a pendulum wave</title>
     {look}
-    {end_view.keyframes(plan)}
+    {end_view.animation(plan)}
+    {top_view.animations(plan)}
     <rect width="100%" height="100%" fill="#f6ecd9"/>
     <text class="title" x="500" y="42">Conkers in a pendulum wave</text>
     <text x="500" y="66">{plan.setup.summary()}</text>
@@ -35,9 +37,11 @@ fn panel(plan: Plan, strings: Strings) -> Html {
   }
 
   """
-    <rect class="card" x="-235" width="470" height="400" rx="10"/>
+    <rect class="card" x="-235" width="470" height="534" rx="10"/>
     <text class="heading" y="28">{heading}</text>
     <text class="small" y="46">{note}</text>
     <g transform="translate(0 68)">{end_view.draw(plan, strings)}</g>
+    <text class="small" y="367">From above</text>
+    <g transform="translate(0 438)">{top_view.draw(plan, strings)}</g>
     """
 }

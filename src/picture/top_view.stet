@@ -1,0 +1,87 @@
+// The row from above, where its snakes and groups show best. The origin is the middle of the bar.
+// Swings are stretched to fill the view, so that a narrow release is as easy to read as a wide one.
+import markup
+import ../motion { Strings, Swinger }
+import ../pendulum
+import ../plan { Plan }
+import ./keyframes
+
+// The room to draw in, in pixels.
+const width = 430.0
+const max_reach = 56.0
+const max_radius = 11.0
+
+// Conkers that are closer together than this have no room for their numbers.
+const label_width = 16.0
+
+// How far out a conker is after this many swings, from 1 where it was let go to -1 opposite.
+pub fn sideways(plan: Plan, swings: F64) -> F64 {
+  release = plan.setup.radians()
+  pendulum.angle_after(swings, release).sin() / release.sin()
+}
+
+// A conker sways, and its string stretches to follow it.
+pub fn animations(plan: Plan) -> List<Html> {
+  [
+    keyframes.sampled(
+      "sway",
+      swings => "translateY(calc(var(--reach) * {sideways(plan, swings).to_fixed(5)}))",
+    ),
+    keyframes.sampled("stretch", swings => "scaleY({sideways(plan, swings).to_fixed(5)})"),
+  ]
+}
+
+// Pixels to the millimetre, for swings and for conkers, and pixels between neighbours.
+data Scale { reach: F64, radius: F64, spacing: F64 }
+
+fn Scale.new(plan: Plan) -> Scale {
+  var longest = 0.0, biggest = 0.0
+  for conker in plan.conkers {
+    radius = F64(conker.diameter) / 2.0
+    longest = max(longest, F64(max(conker.ideal, conker.cut)) + radius)
+    biggest = max(biggest, radius)
+  }
+
+  spacing = width / F64(plan.conkers.size)
+  Scale { reach: max_reach / longest, radius: min(max_radius, 0.45 * spacing) / biggest, spacing }
+}
+
+pub fn draw(plan: Plan, strings: Strings) -> Html {
+  scale = Scale(plan)
+  var places = List<Html>()
+  for at, conker in plan.conkers {
+    var shapes = on_string(scale, motion.swinger(plan, conker, strings))
+    if strings is :rounded {
+      shapes.add(ring(scale, motion.swinger(plan, conker, :ideal)))
+    }
+
+    if scale.spacing >= label_width { shapes.add("<text class='small' y='84'>{at + 1}</text>") }
+
+    x = (F64(at) + 0.5) * scale.spacing - width / 2.0
+    places.push("<g transform='translate({x.round_to(3)})'>{shapes}</g>\n")
+  }
+
+  "<path class='wood' d='M -220 0 H 220'/>\n{places}"
+}
+
+fn on_string(scale: Scale, swinger: Swinger) -> Html {
+  conker: Html = "<use href='#conker' transform='scale({radius(scale, swinger)})'/>"
+  """
+    <line class="string stretch" style="animation-duration: {swinger.period}s" y2="{reach(scale, swinger)}"/>
+    {swaying(scale, swinger, conker)}
+    """
+}
+
+fn ring(scale: Scale, swinger: Swinger) -> Html {
+  swaying(scale, swinger, "<circle class='ring' r='{radius(scale, swinger)}'/>")
+}
+
+fn swaying(scale: Scale, swinger: Swinger, shape: Html) -> Html {
+  out = reach(scale, swinger)
+  """
+    <g class="sway" style="animation-duration: {swinger.period}s; --reach: {out}px" transform="translate(0 {out})">{shape}</g>
+    """
+}
+
+fn reach(scale: Scale, swinger: Swinger) -> F64 { (swinger.to_center() * scale.reach).round_to(3) }
+fn radius(scale: Scale, swinger: Swinger) -> F64 { (swinger.radius() * scale.radius).round_to(3) }
