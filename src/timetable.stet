@@ -103,7 +103,7 @@ pub fn Event.seconds(self, plan: Plan) -> F64 { plan.setup.cycle.float_seconds()
 
 pub fn Event.title(self) -> Text {
   match @pattern {
-    :line => if @at.numerator == 0 { "let go in line" } else { "back in line" }
+    :line => if @at.numerator == 0 { "let go" } else { "in line" }
     :snake => "a snake"
     :groups(count) => "{count} groups"
   }

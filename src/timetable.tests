@@ -10,10 +10,10 @@ fn outline(size: Int) -> Text {
 }
 
 test outline {
-  2 => "0 let go in line, 1/2 2 groups, 1 back in line"
-  3 => "0 let go in line, 1/2 2 groups, 1 back in line"
-  4 => "0 let go in line, 1/4 a snake, 1/2 2 groups, 3/4 a snake, 1 back in line"
-  6 => "0 let go in line, 1/6 a snake, 1/3 3 groups, 1/2 2 groups, 2/3 3 groups, 5/6 a snake, 1 back in line"
+  2 => "0 let go, 1/2 2 groups, 1 in line"
+  3 => "0 let go, 1/2 2 groups, 1 in line"
+  4 => "0 let go, 1/4 a snake, 1/2 2 groups, 3/4 a snake, 1 in line"
+  6 => "0 let go, 1/6 a snake, 1/3 3 groups, 1/2 2 groups, 2/3 3 groups, 5/6 a snake, 1 in line"
 }
 
 test "every split into two to six pairs or better is announced once, in order" {

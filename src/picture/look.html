@@ -3,14 +3,21 @@ text { font: 14px Georgia, 'Times New Roman', serif; fill: #4a3524; text-anchor:
 .title { font-size: 30px }
 .heading { font-size: 20px }
 .small { font-size: 12px; fill: #7a6450 }
+.clear { fill: #4f7d28 }
+.ragged { fill: #b06f00 }
+.lost { fill: #c8402f }
 .card { fill: #fffaf0; stroke: #e3d3b8 }
 .grass { fill: #a9bd7e }
 .wood { stroke: #c9a877; stroke-width: 7; stroke-linecap: round; fill: none }
-.string { stroke: #8c7b66; stroke-width: 1; vector-effect: non-scaling-stroke }
+.string { fill: none; stroke: #8c7b66; stroke-width: 1; vector-effect: non-scaling-stroke }
 .ring { fill: none; stroke: #16889a; stroke-width: 1.5; vector-effect: non-scaling-stroke }
 .swing { animation: swing linear infinite }
 .sway { animation: sway linear infinite }
 .stretch { animation: stretch linear infinite }
+.marker { animation: marker linear infinite }
+.glow { fill: #ffd978; opacity: 0; animation: glow linear infinite }
+@keyframes marker { from { transform: translateX(0) } to { transform: translateX(var(--reach)) } }
+@keyframes glow { 0%, 100% { opacity: 1 } 2.5%, 97.5% { opacity: 0 } }
 </style>
 <defs>
 <radialGradient id="gloss" cx="0.35" cy="0.4" r="0.7">

@@ -6,13 +6,14 @@ import markup
 import ../motion { Strings }
 import ../plan { Plan }
 import ./end_view
+import ./timeline
 import ./top_view
 
 const look: Html = embed "look.html"
 
 pub fn svg(plan: Plan) -> Text {
   page: Html = """
-    <svg xmlns="http://www.w3.org/2000/svg" viewBox="0 0 1000 634">
+    <svg xmlns="http://www.w3.org/2000/svg" viewBox="0 0 1000 812">
     <title>Conkers in a pendulum wave</title>
     {look}
     {end_view.animation(plan)}
@@ -22,6 +23,7 @@ pub fn svg(plan: Plan) -> Text {
     <text x="500" y="66">{plan.setup.summary()}</text>
     <g id="ideal" transform="translate(255 84)">{panel(plan, :ideal)}</g>
     <g id="rounded" transform="translate(745 84)">{panel(plan, :rounded)}</g>
+    <g transform="translate(20 642)">{timeline.draw(plan)}</g>
     </svg>
 
     """

@@ -19,21 +19,21 @@ Measure from the bar to the top of the conker, and leave extra string for the kn
 Swings are there and back, per cycle. Drift is the swings that rounding gains in a cycle.
 
 WHAT TO WATCH FOR
-Cycle  Seconds  Pattern         As cut  Scatter  In step
-    0     0.00  let go in line  clear     0.000  all
- 1/12     3.33  a snake         clear     0.004  none
-  1/6     6.67  6 groups        clear     0.008  1 7 | 2 8 | 3 9 | 4 10 | 5 11 | 6 12
-  1/5     8.00  5 groups        clear     0.009  1 6 11 | 2 7 12 | 3 8 | 4 9 | 5 10
-  1/4    10.00  4 groups        clear     0.012  1 5 9 | 2 6 10 | 3 7 11 | 4 8 12
-  1/3    13.33  3 groups        clear     0.015  1 4 7 10 | 2 5 8 11 | 3 6 9 12
-  2/5    16.00  5 groups        clear     0.018  1 6 11 | 2 7 12 | 3 8 | 4 9 | 5 10
-  1/2    20.00  2 groups        clear     0.023  1 3 5 7 9 11 | 2 4 6 8 10 12
-  3/5    24.00  5 groups        clear     0.028  1 6 11 | 2 7 12 | 3 8 | 4 9 | 5 10
-  2/3    26.67  3 groups        clear     0.031  1 4 7 10 | 2 5 8 11 | 3 6 9 12
-  3/4    30.00  4 groups        clear     0.035  1 5 9 | 2 6 10 | 3 7 11 | 4 8 12
-  4/5    32.00  5 groups        clear     0.037  1 6 11 | 2 7 12 | 3 8 | 4 9 | 5 10
-  5/6    33.33  6 groups        clear     0.038  1 7 | 2 8 | 3 9 | 4 10 | 5 11 | 6 12
-11/12    36.67  a snake         clear     0.042  none
-    1    40.00  back in line    clear     0.046  all
+Cycle  Seconds  Pattern   As cut  Scatter  In step
+    0     0.00  let go    clear     0.000  all
+ 1/12     3.33  a snake   clear     0.004  none
+  1/6     6.67  6 groups  clear     0.008  1 7 | 2 8 | 3 9 | 4 10 | 5 11 | 6 12
+  1/5     8.00  5 groups  clear     0.009  1 6 11 | 2 7 12 | 3 8 | 4 9 | 5 10
+  1/4    10.00  4 groups  clear     0.012  1 5 9 | 2 6 10 | 3 7 11 | 4 8 12
+  1/3    13.33  3 groups  clear     0.015  1 4 7 10 | 2 5 8 11 | 3 6 9 12
+  2/5    16.00  5 groups  clear     0.018  1 6 11 | 2 7 12 | 3 8 | 4 9 | 5 10
+  1/2    20.00  2 groups  clear     0.023  1 3 5 7 9 11 | 2 4 6 8 10 12
+  3/5    24.00  5 groups  clear     0.028  1 6 11 | 2 7 12 | 3 8 | 4 9 | 5 10
+  2/3    26.67  3 groups  clear     0.031  1 4 7 10 | 2 5 8 11 | 3 6 9 12
+  3/4    30.00  4 groups  clear     0.035  1 5 9 | 2 6 10 | 3 7 11 | 4 8 12
+  4/5    32.00  5 groups  clear     0.037  1 6 11 | 2 7 12 | 3 8 | 4 9 | 5 10
+  5/6    33.33  6 groups  clear     0.038  1 7 | 2 8 | 3 9 | 4 10 | 5 11 | 6 12
+11/12    36.67  a snake   clear     0.042  none
+    1    40.00  in line   clear     0.046  all
 
 Scatter is how far rounding pulls the conkers out of the pattern, as a part of a swing.
