@@ -24,8 +24,7 @@
   string is never rounded down to make it fit. A length halfway between two marks is rounded up.
 - Splits into 3 to 6 groups are announced when each group has two conkers or more, and the split
   into 2 always is. A row of n conkers, from 4 up, is a snake at 1/n and (n-1)/n of the cycle.
-- Conkers are in a group when they're at the same point of their swing. Two groups may be passing
-  each other at the announced moment, and look like one in a still picture.
+- Conkers are in a group when they are at the same point of their swing, and moving the same way.
 - As cut, a pattern is clear while its scatter is under 1/4 of the gap between its groups, ragged
   under 3/4, and otherwise lost. For a line or a snake, that gap is half a swing.
 - The animation runs in real time, and the row is let go just once. So the rounded row drifts further

@@ -114,14 +114,16 @@ test "the saved animation swings the very lengths that were printed" (family: Fa
     svg = read_file("conkers.svg") else panic("a run that succeeds saves its animation")
     (ideal, some(rounded)) = svg.cut_text(`id="rounded"`) else panic("there are two panels")
     lengths = fields(rounded, `class="string" y2="`, '"')
-    periods = fields(rounded, `class="swing" style="animation-duration: `, 's')
+    rings_then_conkers = fields(rounded, `class="swing" style="animation-duration: `, 's')
+    periods = rings_then_conkers[lengths.size..]
     ideal_periods = fields(ideal, `class="swing" style="animation-duration: `, 's')
     expect lengths.size == given.diameters.size
+    expect rings_then_conkers[..lengths.size] == ideal_periods
 
-    // From above, each conker is followed by its ideal ring, and both keep the same time.
+    // From above, each conker follows its ideal ring, and both keep the same time.
     from_above = fields(rounded, `class="sway" style="animation-duration: `, 's')
     for at in 0..lengths.size {
-      expect from_above[2 * at] == periods[at] and from_above[2 * at + 1] == ideal_periods[at]
+      expect from_above[2 * at] == ideal_periods[at] and from_above[2 * at + 1] == periods[at]
     }
 
     degrees = F64(given.angle)

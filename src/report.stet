@@ -56,6 +56,7 @@ fn what_to_watch(plan: Plan) -> Text {
   "WHAT TO WATCH FOR\n"
     + unicode.format_table(rows, [:right, :right, :left, :left, :right])
     + "\nScatter is how far rounding pulls the conkers out of the pattern, as a part of a swing.\n"
+    + "Two groups may be passing each other just then, so watch for a whole swing.\n"
 }
 
 // Lists the conkers that swing together, as in "1 3 5 | 2 4".

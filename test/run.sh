@@ -10,3 +10,18 @@ code=0
 "$PROGRAM" --frame 600 --angle 25 --cycle 40s --ruler 1 32 30 > /dev/full 2> err || code=$?
 test "$code" = 3
 grep -q 'the cutting list is incomplete' err
+
+# Only the command line limits the row. This one is far longer than any garden.
+"$PROGRAM" --frame 3000 --angle 25 --cycle 10h --ruler 1 $(yes 30 | head -n 20000) > list.txt
+grep -q '^ 20000  *30 ' list.txt
+test "$(grep -c 'class="string" y2=' conkers.svg)" = 40000
+
+# The ends of every range leave no broken numbers in the list or the picture.
+for extreme in \
+  '--frame 1e12 --angle 90 --cycle 300000000h --ruler 0.000001 0.000001 1e11' \
+  '--frame 1e12 --angle 0.001 --cycle 1000h --ruler 1e9 1e9 1e9' \
+  '--frame 0.001 --clearance 0 --angle 0.001 --cycle 1ms --ruler 0.000001 0.000001 0.000001'
+do
+  "$PROGRAM" $extreme > list.txt
+  if grep -iwE 'nan|inf|infinity' list.txt conkers.svg; then exit 1; fi
+done

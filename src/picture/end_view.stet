@@ -21,16 +21,18 @@ pub fn animation(plan: Plan) -> Html {
 
 pub fn draw(plan: Plan, strings: Strings) -> Html {
   var shapes = List<Html>()
-  for conker in plan.conkers {
-    swinger = motion.swinger(plan, conker, strings)
-    shapes.push(swinging(plan, swinger, on_string(swinger)))
-  }
 
+  // The rings go behind, so that they can't hide a small conker.
   if strings is :rounded {
     for conker in plan.conkers {
       swinger = motion.swinger(plan, conker, :ideal)
       shapes.push(swinging(plan, swinger, ring(swinger)))
     }
+  }
+
+  for conker in plan.conkers {
+    swinger = motion.swinger(plan, conker, strings)
+    shapes.push(swinging(plan, swinger, on_string(swinger)))
   }
 
   zoom = pixels_per_mm(plan)

@@ -50,11 +50,12 @@ pub fn draw(plan: Plan, strings: Strings) -> Html {
   scale = Scale(plan)
   var places = List<Html>()
   for at, conker in plan.conkers {
-    var shapes = on_string(scale, motion.swinger(plan, conker, strings))
+    var shapes: Html = ""
     if strings is :rounded {
       shapes.add(ring(scale, motion.swinger(plan, conker, :ideal)))
     }
 
+    shapes.add(on_string(scale, motion.swinger(plan, conker, strings)))
     if scale.spacing >= label_width { shapes.add("<text class='small' y='84'>{at + 1}</text>") }
 
     x = (F64(at) + 0.5) * scale.spacing - width / 2.0

@@ -37,3 +37,4 @@ Cycle  Seconds  Pattern   As cut  Scatter  In step
     1    40.00  in line   clear     0.046  all
 
 Scatter is how far rounding pulls the conkers out of the pattern, as a part of a swing.
+Two groups may be passing each other just then, so watch for a whole swing.

@@ -1,0 +1,94 @@
+#!/usr/bin/env python3
+"""Plays the animation in Chromium, and checks where each conker is drawn.
+
+The rounded conkers have to be where Newton's law puts the lengths on the printed cutting list, and
+the ideal ones have to be in the printed groups.
+"""
+import json
+import math
+import os
+import re
+import shutil
+import subprocess
+import sys
+from fractions import Fraction
+from xml.etree import ElementTree
+
+RELEASE, CYCLE = 50, 30
+
+# For each moment, this reads the string's angle from the end, and the conker's offset from above.
+PROBE = """
+const pose = panel => ({
+  angles: [...document.querySelectorAll(`#${panel} .swing:has(.string)`)].map(conker => {
+    const matrix = new DOMMatrix(getComputedStyle(conker).transform);
+    return Math.atan2(matrix.b, matrix.a) * 180 / Math.PI;
+  }),
+  offsets: [...document.querySelectorAll(`#${panel} .sway:has(use)`)].map(conker =>
+    new DOMMatrix(getComputedStyle(conker).transform).f),
+});
+document.body.textContent = JSON.stringify(moments.map(seconds => {
+  for (const animation of document.getAnimations()) animation.currentTime = seconds * 1000;
+  return { ideal: pose("ideal"), rounded: pose("rounded") };
+}));
+"""
+
+
+def newton(string, diameter, seconds):
+    """The angle in degrees after this time, by leapfrog steps."""
+    arm, radius = (string + diameter / 2) / 1000, diameter / 2000
+    pull = 9.80665 * arm / (arm**2 + 0.4 * radius**2)
+    steps = int(seconds * 2000) + 1
+    step, angle, speed = seconds / steps, math.radians(RELEASE), 0
+    for _ in range(steps):
+        angle += speed * step / 2
+        speed -= pull * math.sin(angle) * step
+        angle += speed * step / 2
+    return math.degrees(angle)
+
+
+def play(svg, moments):
+    with open("page.html", "w", encoding="utf-8") as page:
+        page.write(f"<!doctype html><meta charset=utf-8><body>{svg}")
+        page.write(f"<script>const moments = {moments};{PROBE}</script>")
+    browser = ["chromium", "--headless", "--no-sandbox", "--user-data-dir=profile", "--dump-dom"]
+    dom = subprocess.check_output(
+        browser + ["file://" + os.path.abspath("page.html")], encoding="utf-8", timeout=120)
+    return json.loads(re.search("<body>(.*?)\n?</body>", dom, re.S)[1])
+
+
+if not shutil.which("chromium"):
+    with open(os.environ["SKIP_FILE"], "w") as reason:
+        reason.write("Chromium isn't installed")
+    sys.exit(0)
+
+arguments = f"--frame 700 --angle {RELEASE} --cycle {CYCLE}s --ruler 5 32 30 35 28 31 33 29 34"
+report = subprocess.check_output([os.environ["PROGRAM"], *arguments.split()], encoding="utf-8")
+ElementTree.parse("conkers.svg")  # A browser shows nothing of a file that isn't well-formed XML.
+
+cutting_list, timetable = report.split("WHAT TO WATCH FOR")
+conkers = [(float(cut), float(size))
+           for size, cut in re.findall(r"^ +\d+ +(\d+) +\d+ +\S+ +(\d+) ", cutting_list, re.M)]
+events = re.findall(r"^ +([\d/]+) .* \d\.\d{3}  (.*)$", timetable, re.M)
+assert (len(conkers), len(events)) == (8, 9), report
+
+moments = [float(Fraction(at) * CYCLE) for at, _ in events]
+with open("conkers.svg", encoding="utf-8") as svg:
+    poses = play(svg.read(), moments)
+
+for seconds, (_, in_step), pose in zip(moments, events, poses, strict=True):
+    rounded, ideal = pose["rounded"], pose["ideal"]["angles"]
+    assert len(rounded["angles"]) == len(ideal) == len(conkers)
+    for at, (cut, size) in enumerate(conkers):
+        expected = newton(cut, size, seconds)
+        assert abs(rounded["angles"][at] - expected) < 0.05, (seconds, at, expected, rounded)
+
+        out = math.sin(math.radians(expected)) / math.sin(math.radians(RELEASE))
+        released_at = poses[0]["rounded"]["offsets"][at]
+        assert abs(rounded["offsets"][at] / released_at - out) < 0.002, (seconds, at, out, rounded)
+
+    if in_step == "all":
+        assert all(abs(angle - RELEASE) < 0.01 for angle in ideal), (seconds, ideal)
+    elif in_step != "none":
+        for group in in_step.split("|"):
+            angles = [ideal[int(number) - 1] for number in group.split()]
+            assert max(angles) - min(angles) < 0.01, (seconds, group, ideal)
