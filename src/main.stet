@@ -45,10 +45,12 @@ fn advice(refusal: Refusal) -> LogLine {
 }
 
 fn main() -> u8 {
+  // A new list is never printed beside an old animation.
+  claim before io.write_stdout(_) { io.save returned _ }
+
   options = cli.read<Options>("conkers") catch e { return cli.report(e) }
   planned = Plan(options.setup()) catch e { return io.report(1, "conkers: {advice(e)}") }
 
-  // Saving comes first, so that a new list is never left beside an old animation.
   path: Path = options.svg?.path() else "conkers.svg"
   io.save(path, picture.svg(planned)) catch e {
     return io.report(3, "conkers: can't save the animation: {e}")

@@ -46,7 +46,10 @@ pub fn Plan.new(take setup: Setup) -> Plan {
       :fits(conker) => conkers.push(conker)
       // Any slower row is too long for the frame, and any faster one is shorter still.
       :too_short => fail Refusal.string_too_short(at + 1)
-      :too_long => panic("the search ends on a row in which no string is too long")
+      :too_long => {
+        prove false  // This shows that the panic can't happen.
+        panic("the search ends on a row in which no string is too long")
+      }
     }
   }
 
@@ -57,6 +60,8 @@ pub fn Plan.new(take setup: Setup) -> Plan {
 // the strings, so this can bisect.
 fn fewest_swings(setup: Setup) -> Int {
   claim if succeeds { 1 <= result <= max_first_swings }
+  claim if succeeds { not has_long_string(setup, result) }
+  claim if succeeds and result > 1 { has_long_string(setup, result - 1) }
 
   if has_long_string(setup, max_first_swings) { fail Refusal.cycle_too_long }
 
