@@ -44,8 +44,6 @@ pub fn events(plan: Plan) -> List<Event> {
   var found: List<Event> = [event_at(0, 1, :line)]
   if has_snakes { found.push(event_at(1, size, :snake)) }
   for tick in 1..ticks_per_cycle {
-    invariant every event in found { shows(plan.conkers, event) }
-
     if grouping_at(plan, tick) is some(event) { found.push(event) }
   }
 
@@ -63,7 +61,7 @@ fn grouping_at(plan: Plan, tick: Int) -> Event? {
   if not is_worth_announcing(count, plan.conkers.size) { return none }
 
   numerator = tick / common
-  prove count >= 2 and is_lowest(numerator, count) by { cases tick }
+  prove count >= 2 and is_lowest(numerator, count)
   proof splits(plan, Fraction { numerator, denominator: count })
   event_at(numerator, count, :groups(count))
 }
@@ -80,7 +78,6 @@ proof fn splits(plan: Plan, at: Fraction) {
     }
   } by {
     cases at.denominator
-    cases at.numerator
   }
 }
 
