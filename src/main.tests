@@ -5,6 +5,7 @@ import ./samples { Family }
 
 const garden = "--frame 600 --angle 25 --cycle 40s --ruler 1 32 30 35 28 31 33 29 34 30 27 32 31"
 const garden_report: [u8] = embed "../test/golden/garden.txt"
+const fractions_report: [u8] = embed "../test/golden/fractions.txt"
 
 fn with_tool(scene: fn()) { scenarios.run(main, autostart: false, scene) }
 
@@ -15,6 +16,14 @@ fn refusal(exit_code: u8, message: Str) -> CommandResult {
 test "the garden's report" with scenarios {
   with_tool(() => {
     expect run_command(garden) == CommandResult { stdout: garden_report.utf8_lossy() }
+  })
+}
+
+test "the report for a setup with no whole number in it" with scenarios {
+  options = "--frame 600.5 --clearance 2.5 --angle 12.5 --cycle 40.5s --ruler 1.5875"
+  with_tool(() => {
+    expect run_command("{options} 31.5 28.25 30.1 34.75 29.9 32.125 27.3")
+      == CommandResult { stdout: fractions_report.utf8_lossy() }
   })
 }
 
@@ -98,14 +107,17 @@ fn fields(text: Str, start: Str, end: u8) -> List<Text> {
 
 fn number(text: Str) -> F64 { text.to_float() else panic("that's a number") }
 
+fn command_line(given: Setup) -> Text {
+  "--frame {given.frame} --clearance {given.clearance} --angle {given.angle} "
+    + "--cycle {given.cycle} --ruler {given.ruler} "
+    + given.diameters.map(diameter => "{diameter}").join(" ")
+}
+
 test "the saved animation swings the very lengths that were printed" (family: Family)
     with scenarios {
   given = family.setup()
-  sizes = given.diameters.map(diameter => "{diameter}").join(" ")
-  arguments =
-    "--frame {given.frame} --angle {given.angle} --cycle {given.cycle} --ruler {given.ruler}"
   with_tool(() => {
-    run = run_command("{arguments} {sizes}")
+    run = run_command(command_line(given))
     if run.exit_code == 1 {
       expect run.stdout == "" and read_file("conkers.svg") is none
       return
@@ -136,8 +148,7 @@ test "the saved animation swings the very lengths that were printed" (family: Fa
       expect lengths[at] == cut
       expect setup.Mm.read(cut) is some(length) and length % given.ruler == 0
 
-      quarter = number(periods[at]) / 4.0
-      expect newton.simulate_angle(number(cut), number(size), degrees, quarter).is_near(0.0, 1e-4)
+      expect newton.has_period(number(cut), number(size), degrees, number(periods[at]))
       expect (number(ideal_periods[at]) * number(swings)).is_near(given.cycle.float_seconds(), 1e-9)
     }
   })

@@ -6,9 +6,8 @@ test "by Newton's law, a rounded conker's period is that of the length to cut" (
   plan = Plan(family.setup()) catch _ { return }
   degrees = F64(plan.setup.angle)
   for conker in plan.conkers {
-    quarter = swinger(plan, conker, :rounded).period / 4.0
-    angle = newton.simulate_angle(F64(conker.cut), F64(conker.diameter), degrees, quarter)
-    expect angle.is_near(0.0, 1e-4)
+    period = swinger(plan, conker, :rounded).period
+    expect newton.has_period(F64(conker.cut), F64(conker.diameter), degrees, period)
   }
 }
 

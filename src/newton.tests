@@ -22,3 +22,10 @@ pub fn simulate_angle(string: F64, diameter: F64, degrees: F64, seconds: F64) ->
 
   angle.to_degrees()
 }
+
+// Whether one swing takes this long. A quarter of a swing ends at the bottom, where a small error
+// in time shows most. The tolerance shrinks with the release, so that a narrow swing can't hide
+// one.
+pub fn has_period(string: F64, diameter: F64, degrees: F64, seconds: F64) -> Bool {
+  simulate_angle(string, diameter, degrees, seconds / 4.0).is_near(0.0, 1e-6 * degrees)
+}

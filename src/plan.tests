@@ -19,16 +19,15 @@ test "by Newton's law, each ideal string makes its swings in one cycle" (family:
   plan = Plan(family.setup()) catch _ { return }
   degrees = F64(plan.setup.angle)
   for conker in plan.conkers {
-    // A quarter of a swing ends at the bottom, where a small error in time shows most.
-    quarter = plan.setup.cycle.float_seconds() / F64(4 * conker.swings)
-    angle = newton.simulate_angle(F64(conker.ideal), F64(conker.diameter), degrees, quarter)
-    expect angle.is_near(0.0, 1e-4)
+    period = plan.setup.cycle.float_seconds() / F64(conker.swings)
+    expect newton.has_period(F64(conker.ideal), F64(conker.diameter), degrees, period)
   }
 }
 
 // Tries each count in turn, in floats, and returns the first with which the whole row can be hung.
 fn first_workable_count(given: Setup) -> Int? {
   ruler = F64(given.ruler)
+  room = F64(given.frame) - F64(given.clearance)
   for first in 1..5000 {
     var fits = true
     for at, diameter in given.diameters {
@@ -36,7 +35,7 @@ fn first_workable_count(given: Setup) -> Int? {
       ideal = try pendulum.string_for(seconds, F64(diameter), F64(given.angle).to_radians())
       cut = (ideal / ruler).round() * ruler
       if cut == 0.0 { return none }
-      if max(ideal, cut) + F64(diameter) + 10.0 > F64(given.frame) + 1e-9 { fits = false }
+      if max(ideal, cut) + F64(diameter) > room + 1e-9 { fits = false }
     }
 
     if fits { return first }

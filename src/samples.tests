@@ -1,5 +1,5 @@
 // Setups for the tests to share.
-import ./setup { Length, Mm, Setup }
+import ./setup { Degrees, Length, Mm, Setup }
 
 pub fn garden() -> Setup {
   Setup {
@@ -19,32 +19,41 @@ table Ruler | step: Length {
   coarse    | 25
 }
 
+// Drawn numbers lean toward small ones, so each measure is drawn as a whole part and a fraction.
+// Drawn as one number of millionths, most frames would be too low to hang anything from.
+type Millionths = Int where 0 <= it < 1_000_000
+type Thousandths = Int where 0 <= it < 1000
+
 type FrameHeight = Int where 1 <= it <= 3000
+type Clearance = Int where 0 <= it <= 50
 type Diameter = Int where 1 <= it <= 80
-type MoreDiameters = List<Diameter> where it.size <= 18
+type MoreDiameters = List<(Diameter, Millionths)> where it.size <= 18
 type Angle = Int where 1 <= it <= 90
 type Seconds = Int where 1 <= it <= 120
 
 // A setup of a size that a family might try, for a test to generate. Some can't be hung.
 pub type Family {
-  frame: FrameHeight,
-  first_two: [Diameter; 2],
+  frame: (FrameHeight, Millionths),
+  clearance: (Clearance, Millionths),
+  first_two: [(Diameter, Millionths); 2],
   others: MoreDiameters,
-  angle: Angle,
-  seconds: Seconds,
+  angle: (Angle, Thousandths),  // This fraction is taken off, to stay within a right angle.
+  seconds: (Seconds, Millionths),
   ruler: Ruler,
 }
 
+fn millimetres(whole: Int, fraction: Millionths) -> Mm { Mm(whole) + Mm.units(fraction) }
+
 pub fn Family.setup(self) -> Setup {
   var diameters = List<Length>()
-  for diameter in @first_two { diameters.push(Mm(diameter)) }
-  for diameter in @others { diameters.push(Mm(diameter)) }
+  for (whole, fraction) in @first_two { diameters.push(millimetres(whole, fraction)) }
+  for (whole, fraction) in @others { diameters.push(millimetres(whole, fraction)) }
   Setup {
-    frame: Mm(@frame),
-    clearance: 10,
+    frame: millimetres(@frame.0, @frame.1),
+    clearance: millimetres(@clearance.0, @clearance.1),
     diameters,
-    angle: setup.Degrees(@angle),
-    cycle: @seconds * 1s,
+    angle: Degrees(@angle.0) - Degrees.units(@angle.1),
+    cycle: @seconds.0 * 1s + @seconds.1 * 1us,
     ruler: @ruler.step,
   }
 }
