@@ -1,6 +1,6 @@
 // How the row moves, on ideal strings and on those from the cutting list.
 import ./pendulum
-import ./plan { Conker, Plan }
+import ./plan { Conker, Plan, is_string_for }
 import ./setup { Length }
 import ./timetable { Event }
 
@@ -13,6 +13,16 @@ pub fn Swinger.radius(self) -> F64 { F64(@diameter) / 2.0 }
 pub fn Swinger.to_center(self) -> F64 { F64(@string) + @radius() }
 
 pub fn swinger(plan: Plan, conker: Conker, strings: Strings) -> Swinger {
+  proved require plan.conkers.has(conker)
+
+  // An ideal conker makes just its swings in a cycle, on the string solved for that period.
+  claim if strings is :ideal {
+    result.string == conker.ideal
+      and result.diameter == conker.diameter
+      and identical(result.period, plan.setup.cycle.float_seconds() / F64(conker.swings))
+      and is_string_for(plan.setup, result.period, result.diameter, result.string)
+  }
+
   // A rounded conker hangs on just the length that's cut, and that length sets its timing.
   claim if strings is :rounded {
     result.string == conker.cut
@@ -40,6 +50,8 @@ pub fn swinger(plan: Plan, conker: Conker, strings: Strings) -> Swinger {
 
 // The swings that rounding gains in one cycle. It's negative if the string was rounded up.
 pub fn drift(plan: Plan, conker: Conker) -> F64 {
+  proved require plan.conkers.has(conker)
+
   plan.setup.cycle.float_seconds() / swinger(plan, conker, :rounded).period - F64(conker.swings)
 }
 

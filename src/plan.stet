@@ -15,8 +15,20 @@ pub type Plan { pub readonly setup: Setup, pub readonly conkers: List<Conker> }
   // Neighbours differ by exactly one swing per cycle.
   claim @conkers[0].swings >= 1
   claim every at, conker in @conkers { conker.swings == @conkers[0].swings + at }
+  claim every conker in @conkers { is_solved_for_its_swings(@setup, conker) }
   claim every conker in @conkers { clears_ground(@setup, conker) }
   claim every conker in @conkers { is_on_nearest_mark(@setup.ruler, conker) }
+
+// The string is the one that the physics gives for this period, to the last place of a length.
+pub spec fn is_string_for(setup: Setup, seconds: F64, diameter: Length, string: Length) -> Bool {
+  pendulum.string_for(seconds, F64(diameter), setup.radians()) is some(solved)
+    and Mm.from_float(solved, :half_even) == string
+}
+
+spec fn is_solved_for_its_swings(setup: Setup, conker: Conker) -> Bool {
+  seconds = setup.cycle.float_seconds() / F64(conker.swings)
+  is_string_for(setup, seconds, conker.diameter, conker.ideal)
+}
 
 spec fn clears_ground(setup: Setup, conker: Conker) -> Bool {
   lowest = max(conker.ideal.units, conker.cut.units) + conker.diameter.units
@@ -89,6 +101,7 @@ fn hang(setup: Setup, diameter: Length, swings: Int) -> Hanging {
   claim if result is :fits(conker) {
     conker.diameter == diameter
       and conker.swings == swings
+      and is_solved_for_its_swings(setup, conker)
       and clears_ground(setup, conker)
       and is_on_nearest_mark(setup.ruler, conker)
   }
