@@ -1,5 +1,7 @@
 // When the row of ideal strings falls into each pattern. By p/q of the cycle, each conker has made
 // p/q of a swing more than the one before it, so in lowest terms, every qth conker is in step.
+part proofs/timetable
+
 import ./plan { Conker, Plan }
 
 // The eye can't pick out more groups than this.
@@ -35,15 +37,52 @@ spec fn shows(row: [Conker], event: Event) -> Bool {
   }
 }
 
+spec fn is_lowest(numerator: Int, denominator: Int) -> Bool {
+  every factor in 2..=6 { numerator % factor != 0 or denominator % factor != 0 }
+}
+
+// What a row of this size should announce. It repeats the numbers from NOTES.md, and not the
+// constants above, so that a slip in one of those can't change the rule too.
+spec fn is_due(size: Int, event: Event) -> Bool {
+  at = event.at
+  match event.pattern {
+    :line => at.denominator == 1
+    :snake =>
+      size >= 4 and at.denominator == size and (at.numerator == 1 or at.numerator == size - 1)
+    :groups(count) => at.denominator == count
+      and is_lowest(at.numerator, count)
+      and (count == 2 or (3 <= count <= 6 and 2 * count <= size))
+  }
+}
+
+spec fn is_before(a: Fraction, b: Fraction) -> Bool {
+  a.numerator * b.denominator < b.numerator * a.denominator
+}
+
+spec fn is_in_order(found: [Event]) -> Bool {
+  every i in 1..found.size { is_before(found[i - 1].at, found[i].at) }
+}
+
 // One cycle's patterns in order, from the release to the reunion.
 pub fn events(plan: Plan) -> List<Event> {
   claim every event in result { shows(plan.conkers, event) }
+  claim every event: Event { result.has(event) == is_due(plan.conkers.size, event) }
+  claim is_in_order(result)
 
   size = plan.conkers.size
   has_snakes = size >= 4  // Fewer conkers make no curve.
   var found: List<Event> = [event_at(0, 1, :line)]
   if has_snakes { found.push(event_at(1, size, :snake)) }
   for tick in 1..ticks_per_cycle {
+    invariant every event in found { shows(plan.conkers, event) }
+    invariant every event in found { is_due(size, event) }
+    invariant every event: Event {
+      if is_due(size, event) and is_reached(event, tick) { found.has(event) }
+    }
+
+    invariant every event in found { is_reached(event, tick) }
+    invariant is_in_order(found)
+
     if grouping_at(plan, tick) is some(event) { found.push(event) }
   }
 
@@ -55,30 +94,23 @@ pub fn events(plan: Plan) -> List<Event> {
 fn grouping_at(plan: Plan, tick: Int) -> Event? {
   require 0 < tick < ticks_per_cycle
   claim if result is some(event) { shows(plan.conkers, event) }
+  claim if result is some(event) {
+    is_due(plan.conkers.size, event) and is_grouping_at(event, tick)
+  }
+
+  claim every event: Event {
+    if is_due(plan.conkers.size, event) and is_grouping_at(event, tick) { result == event }
+  }
 
   common = tick.gcd(ticks_per_cycle)
   count = ticks_per_cycle / common
+  proof reduces(tick)
   if not is_worth_announcing(count, plan.conkers.size) { return none }
 
   numerator = tick / common
   prove count >= 2 and is_lowest(numerator, count)
   proof splits(plan, Fraction { numerator, denominator: count })
   event_at(numerator, count, :groups(count))
-}
-
-spec fn is_lowest(numerator: Int, denominator: Int) -> Bool {
-  every factor in 2..=most_groups { numerator % factor != 0 or denominator % factor != 0 }
-}
-
-proof fn splits(plan: Plan, at: Fraction) {
-  require 2 <= at.denominator <= most_groups, is_lowest(at.numerator, at.denominator)
-  claim every i in 0..plan.conkers.size {
-    every j in i..plan.conkers.size {
-      in_step(plan.conkers[i], plan.conkers[j], at) == ((j - i) % at.denominator == 0)
-    }
-  } by {
-    cases at.denominator
-  }
 }
 
 fn event_at(numerator: Int, denominator: Int, pattern: Pattern) -> Event {
