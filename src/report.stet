@@ -3,7 +3,7 @@ import unicode
 import ./motion
 import ./plan { Plan }
 import ./setup { exact_text }
-import ./timetable { Pattern }
+import ./timetable { InStep }
 
 pub fn text(plan: Plan) -> Text {
   ["{plan.setup.summary()}.\n", cutting_list(plan), what_to_watch(plan)].join("\n")
@@ -49,7 +49,7 @@ fn what_to_watch(plan: Plan) -> Text {
       event.title(),
       motion.verdict(event.pattern, scatter).name,
       scatter.to_fixed(3),
-      in_step(event.pattern, plan.conkers.size),
+      in_step_text(event.who_is_in_step(plan)),
     ])
   }
 
@@ -60,18 +60,12 @@ fn what_to_watch(plan: Plan) -> Text {
 }
 
 // Lists the conkers that swing together, as in "1 3 5 | 2 4".
-fn in_step(pattern: Pattern, size: Int) -> Text {
-  match pattern {
-    :line => "all"
-    :snake => "none"
-    :groups(count) => List.filled_by(count, first => members(first, count, size)).join(" | ")
+fn in_step_text(in_step: InStep) -> Text {
+  match in_step {
+    :everyone => "all"
+    :nobody => "none"
+    :groups(groups) => groups.map(group => group.map(at => "{at + 1}").join(" ")).join(" | ")
   }
 }
 
-fn members(first: Int, step: Int, size: Int) -> Text {
-  var numbers = List<Text>()
-  for at in first..size by step { numbers.push("{at + 1}") }
-  numbers.join(" ")
-}
-
-expect in_step(:groups(3), 7) == "1 4 7 | 2 5 | 3 6"
+expect in_step_text(:groups([[0, 3, 6], [1, 4], [2, 5]])) == "1 4 7 | 2 5 | 3 6"

@@ -23,7 +23,7 @@ spec fn in_step(a: Conker, b: Conker, at: Fraction) -> Bool {
   (b.swings - a.swings) * at.numerator % at.denominator == 0
 }
 
-spec fn shows(row: [Conker], event: Event) -> Bool {
+pub spec fn shows(row: [Conker], event: Event) -> Bool {
   at = event.at
   match event.pattern {
     :line => every i in 0..row.size { row[i].swings * at.numerator % at.denominator == 0 }
@@ -128,7 +128,79 @@ pub fn Fraction.label(self) -> Text {
   if @denominator == 1 { "{@numerator}" } else { "{@numerator}/{@denominator}" }
 }
 
-pub fn Event.seconds(self, plan: Plan) -> F64 { plan.setup.cycle.float_seconds() * @at.value() }
+pub fn Event.seconds(self, plan: Plan) -> F64 {
+  // It's the event's fraction of the cycle, but for a float's rounding.
+  spec micros = F64(plan.setup.cycle.micros()) * F64(@at.numerator) / F64(@at.denominator)
+  claim (result * 1e6 - micros).abs() <= 1e-14 * micros + 1e-9
+
+  plan.setup.cycle.float_seconds() * @at.value()
+}
+
+// Which conkers swing together. A group holds positions in the row, from 0.
+pub type InStep = everyone | nobody | groups(List<List<Int>>)
+
+spec fn has_whole_row(groups: [List<Int>], size: Int) -> Bool {
+  every i: Int {
+    (0 <= i < size) == any group in groups { group.has(i) }
+  }
+}
+
+// Two conkers share a group if they're in step, and not otherwise.
+spec fn are_groups_at(groups: [List<Int>], row: [Conker], at: Fraction) -> Bool {
+  every g, one in groups {
+    every h, other in groups {
+      every i in one {
+        every j in other { in_step(row[i], row[j], at) == (g == h) }
+      }
+    }
+  }
+}
+
+pub fn Event.who_is_in_step(self, plan: Plan) -> InStep {
+  proved require shows(plan.conkers, self)
+
+  spec row = plan.conkers
+  claim if result is :everyone {
+    every a in row {
+      every b in row { in_step(a, b, @at) }
+    }
+  }
+
+  claim if result is :nobody {
+    every i in 0..row.size {
+      every j in i + 1..row.size { not in_step(row[i], row[j], @at) }
+    }
+  }
+
+  claim if result is :groups(groups) {
+    @pattern == :groups(groups.size)
+      and has_whole_row(groups, row.size)
+      and are_groups_at(groups, row, @at)
+  }
+
+  match @pattern {
+    :line => :everyone
+    :snake => :nobody
+    :groups(count) => {
+      groups = List.filled_by(count, first => members(first, count, plan.conkers.size))
+      prove every i in 0..row.size { groups[i % count].has(i) }
+      prove every i in 0..row.size {
+        every j in 0..row.size { in_step(row[i], row[j], @at) == (i % count == j % count) }
+      } by {
+        same_remainder(row, @at, count, i, j)
+      }
+
+      :groups(groups)
+    }
+  }
+}
+
+fn members(first: Int, step: Int, size: Size) -> List<Int> {
+  require step > 0
+  claim every i: Int { result.has(i) == (0 <= i < size and i % step == first) }
+
+  List.filled_by(size, i => i).filter(i => i % step == first)
+}
 
 pub fn Event.title(self) -> Text {
   match @pattern {
