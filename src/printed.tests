@@ -1,0 +1,58 @@
+// Reads the printed report back, as the family would, for the tests to check.
+import ./setup { Mm }
+
+// A row of the cutting list.
+pub data Cut { number: Int, size: Mm, swings: Int, ideal: F64, cut: Mm, drift: F64 }
+
+// A row of the timetable.
+pub data Announcement {
+  numerator: Int,
+  denominator: Int,
+  seconds: F64,
+  pattern: Text,
+  verdict: Text,
+  scatter: F64,
+  in_step: Text,
+}
+
+pub fn cutting_list(report: Str) -> List<Cut> {
+  rows_under(report, "CUTTING LIST").map(row => {
+    [position, size, swings, ideal, cut, drift] = row else panic("a cut has six cells")
+    Cut {
+      number: whole(position),
+      size: length(size),
+      swings: whole(swings),
+      ideal: number(ideal),
+      cut: length(cut),
+      drift: number(drift),
+    }
+  })
+}
+
+pub fn announcements(report: Str) -> List<Announcement> {
+  rows_under(report, "WHAT TO WATCH FOR").map(row => {
+    [at, seconds, pattern, verdict, scatter, in_step] = row else panic("an event has six cells")
+    (numerator, denominator) = at.cut('/')
+    Announcement {
+      numerator: whole(numerator),
+      denominator: whole(denominator else "1"),
+      seconds: number(seconds),
+      pattern,
+      verdict,
+      scatter: number(scatter),
+      in_step,
+    }
+  })
+}
+
+// A table's cells, without its column names. Cells are two spaces or more apart.
+fn rows_under(report: Str, heading: Str) -> List<List<Text>> {
+  (_, some(rest)) = report.cut_text("{heading}\n") else panic("the report has that heading")
+  rest.cut_text("\n\n").0.lines()[1..].map(line => {
+    line.split_text("  ").filter(cell => not cell.is_blank()).map(cell => "{cell.trim()}")
+  })
+}
+
+pub fn number(text: Str) -> F64 { text.to_float() else panic("that's a number") }
+fn whole(text: Str) -> Int { text.to_int() else panic("that's a whole number") }
+fn length(text: Str) -> Mm { Mm.read(text) else panic("that's a length") }
