@@ -1,6 +1,8 @@
 // These tests run the real main on a simulated machine.
 import server/scenarios { CommandResult, check_all_or_nothing, read_file, run_command }
 import ./newton
+import ./picture/drawn { fields, numbers }
+import ./printed { number }
 import ./samples { Family }
 
 const garden = "--frame 600 --angle 25 --cycle 40s --ruler 1 32 30 35 28 31 33 29 34 30 27 32 31"
@@ -95,18 +97,6 @@ test "whatever fails, the animation is the old one or the new one" with scenario
   })
 }
 
-// The text that follows each `start`, up to the next `end`.
-fn fields(text: Str, start: Str, end: u8) -> List<Text> {
-  var found = List<Text>()
-  for at, piece in text.split_text(start).list() {
-    if at > 0 { found.push(piece.cut(end).0) }
-  }
-
-  found
-}
-
-fn number(text: Str) -> F64 { text.to_float() else panic("that's a number") }
-
 fn command_line(given: Setup) -> Text {
   "--frame {given.frame} --clearance {given.clearance} --angle {given.angle} "
     + "--cycle {given.cycle} --ruler {given.ruler} "
@@ -125,30 +115,33 @@ test "the saved animation swings the very lengths that were printed" (family: Fa
 
     svg = read_file("conkers.svg") else panic("a run that succeeds saves its animation")
     (ideal, some(rounded)) = svg.cut_text(`id="rounded"`) else panic("there are two panels")
-    lengths = fields(rounded, `class="string" y2="`, '"')
-    rings_then_conkers = fields(rounded, `class="swing" style="animation-duration: `, 's')
+    lengths = fields(rounded, `class="string" y2="`, `"`)
+    rings_then_conkers = fields(rounded, `class="swing" style="animation-duration: `, "s")
     periods = rings_then_conkers[lengths.size..]
-    ideal_periods = fields(ideal, `class="swing" style="animation-duration: `, 's')
-    expect lengths.size == given.diameters.size
+    ideal_periods = fields(ideal, `class="swing" style="animation-duration: `, "s")
+    ideal_lengths = numbers(ideal, `class="string" y2="`, `"`)
+    expect lengths.size == given.diameters.size and ideal_lengths.size == lengths.size
     expect rings_then_conkers[..lengths.size] == ideal_periods
 
     // From above, each conker follows its ideal ring, and both keep the same time.
-    from_above = fields(rounded, `class="sway" style="animation-duration: `, 's')
+    from_above = fields(rounded, `class="sway" style="animation-duration: `, "s")
     for at in 0..lengths.size {
       expect from_above[2 * at] == ideal_periods[at] and from_above[2 * at + 1] == periods[at]
     }
 
     degrees = F64(given.angle)
     for at, diameter in given.diameters {
-      [_, size, swings, _, cut, _] = run.stdout.lines()[4 + at].words().list() else {
+      [_, size, swings, ideal_length, cut, _] = run.stdout.lines()[4 + at].words().list() else {
         panic("a row of the cutting list has six cells")
       }
 
       expect number(size) == F64(diameter)
       expect lengths[at] == cut
+      expect ideal_lengths[at].to_fixed(3) == ideal_length
       expect setup.Mm.read(cut) is some(length) and length % given.ruler == 0
 
       expect newton.has_period(number(cut), number(size), degrees, number(periods[at]))
+      expect newton.has_period(ideal_lengths[at], number(size), degrees, number(ideal_periods[at]))
       expect (number(ideal_periods[at]) * number(swings)).is_near(given.cycle.float_seconds(), 1e-9)
     }
   })
