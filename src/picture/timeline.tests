@@ -1,5 +1,8 @@
-import ../samples { garden }
+import ../printed
+import ../report
+import ../samples { Family, garden }
 import ../setup { Setup }
+import ./drawn { fields, only_number }
 
 fn card_at(ruler: setup.Length, label: Str) -> Text {
   plan = Plan(Setup { ..garden(), ruler }) catch _ { panic("the garden's row can be hung") }
@@ -25,4 +28,39 @@ test "the reunion's still shows the rounded row, and not the ideal one" {
   expect card_at(0.001, "1").count("cy='15'") == 12
   expect card_at(25, "1").count("cy='15'") < 3
   expect card_at(25, "1").contains(">lost<")
+}
+
+test "the timeline keeps the printed timetable's times, patterns and groups" (family: Family) {
+  plan = Plan(family.setup()) catch _ { return }
+  cycle = plan.setup.cycle.float_seconds()
+  (track, some(marker)) = draw(plan).into_text().cut_text(`class="marker"`) else panic("it has one")
+  expect only_number(marker, "animation-duration: ", "s") == cycle
+
+  cards = track.split_text(`class="glow"`).list()[1..]
+  announced = printed.announcements(report.text(plan))
+  expect cards.size == announced.size
+  for at, event in announced {
+    shown = cards[at]
+    seconds = cycle * F64(event.numerator) / F64(event.denominator)
+    expect only_number(shown, "animation-duration: ", "s") == cycle
+    expect (cycle + only_number(shown, "animation-delay: ", "s")).is_near(seconds, 1e-9)
+    expect only_number(shown, `y="31">`, " s<").is_near(seconds, 0.05 + 1e-9)
+    expect shown.contains(">{event.pattern}<") and shown.contains(">{event.verdict}<")
+
+    colored = groups_by_color(shown)
+    if event.in_step is "all" | "none" {
+      expect colored.size == 1
+    } else {
+      expect colored.join(" | ") == event.in_step
+    }
+  }
+}
+
+fn groups_by_color(shown: Str) -> List<Text> {
+  var by_color = Map<Text, List<Text>>()
+  for at, color in fields(shown, "fill='", "'") {
+    by_color.get_or_insert(color, []).push("{at + 1}")
+  }
+
+  by_color.values().map(numbers => numbers.join(" "))
 }
