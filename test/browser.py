@@ -2,7 +2,8 @@
 """Plays the animation in Chromium, and checks where each conker is drawn.
 
 The rounded conkers have to be where Newton's law puts the lengths on the printed cutting list, and
-the ideal ones have to be in the printed groups.
+the ideal ones have to be in the printed groups. In every view, a conker has to be on the end of its
+string, and a ring on its ideal conker.
 """
 import json
 import math
@@ -14,10 +15,31 @@ import sys
 from fractions import Fraction
 from xml.etree import ElementTree
 
-RELEASE, CYCLE = 50, 30
+RELEASE, CYCLE = 52.5, 30.5
+SIZES = ["31.5", "30", "35.25", "28", "31", "33.3", "29", "34"]
 
 # For each moment, this reads the string's angle from the end, and the conker's offset from above.
+# It also reads where each shape is in its panel, once the styles have moved it.
 PROBE = """
+const shapes = (panel, selector, points) => {
+  const root = document.getElementById(panel);
+  return [...root.querySelectorAll(selector)].map(shape => {
+    const matrix = root.getCTM().inverse().multiply(shape.getCTM());
+    return points(shape).map(([x, y]) => new DOMPoint(x, y).matrixTransform(matrix))
+      .map(point => [point.x, point.y]);
+  });
+};
+const ends = line => ["1", "2"].map(end => ["x", "y"].map(axis => line[axis + end].baseVal.value));
+const centerAndTop = shape => {
+  const box = shape.getBBox(), x = box.x + box.width / 2;
+  return [[x, box.y + box.height / 2], [x, box.y]];
+};
+const view = (panel, bar, string, moving) => ({
+  bar: shapes(panel, bar, centerAndTop)[0][0],
+  strings: shapes(panel, string, ends),
+  conkers: shapes(panel, `${moving} use`, centerAndTop),
+  rings: shapes(panel, `${moving} .ring`, centerAndTop),
+});
 const pose = panel => ({
   angles: [...document.querySelectorAll(`#${panel} .swing:has(.string)`)].map(conker => {
     const matrix = new DOMMatrix(getComputedStyle(conker).transform);
@@ -25,6 +47,8 @@ const pose = panel => ({
   }),
   offsets: [...document.querySelectorAll(`#${panel} .sway:has(use)`)].map(conker =>
     new DOMMatrix(getComputedStyle(conker).transform).f),
+  end: view(panel, ":scope > g > circle", ".swing .string", ".swing"),
+  above: view(panel, ".wood:not([opacity])", ".stretch", ".sway"),
 });
 document.body.textContent = JSON.stringify(moments.map(seconds => {
   for (const animation of document.getAnimations()) animation.currentTime = seconds * 1000;
@@ -56,18 +80,32 @@ def play(svg, moments):
     return json.loads(re.search("<body>(.*?)\n?</body>", dom, re.S)[1])
 
 
+def check_strings(view, is_from_above, where):
+    """Each string runs from the bar to its conker's top, or from above, to its center."""
+    assert len(view["strings"]) == len(SIZES), where
+    for (start, end), (center, top) in zip(view["strings"], view["conkers"], strict=True):
+        bar = (center[0], view["bar"][1]) if is_from_above else view["bar"]
+        assert math.dist(start, bar) < 0.01, (where, start, bar)
+        assert math.dist(end, center if is_from_above else top) < 0.01, (where, end, center, top)
+
+
+def check_rings(rings, ideal_conkers, where):
+    for ring, conker in zip(rings, ideal_conkers, strict=True):
+        assert max(map(math.dist, ring, conker)) < 0.01, (where, ring, conker)
+
+
 if not shutil.which("chromium"):
     with open(os.environ["SKIP_FILE"], "w") as reason:
         reason.write("Chromium isn't installed")
     sys.exit(0)
 
-arguments = f"--frame 700 --angle {RELEASE} --cycle {CYCLE}s --ruler 5 32 30 35 28 31 33 29 34"
+arguments = f"--frame 700 --angle {RELEASE} --cycle {CYCLE}s --ruler 5 {' '.join(SIZES)}"
 report = subprocess.check_output([os.environ["PROGRAM"], *arguments.split()], encoding="utf-8")
 ElementTree.parse("conkers.svg")  # A browser shows nothing of a file that isn't well-formed XML.
 
 cutting_list, timetable = report.split("WHAT TO WATCH FOR")
 conkers = [(float(cut), float(size))
-           for size, cut in re.findall(r"^ +\d+ +(\d+) +\d+ +\S+ +(\d+) ", cutting_list, re.M)]
+           for size, cut in re.findall(r"^ +\d+ +([\d.]+) +\d+ +\S+ +(\d+) ", cutting_list, re.M)]
 events = re.findall(r"^ +([\d/]+) .* \d\.\d{3}  (.*)$", timetable, re.M)
 assert (len(conkers), len(events)) == (8, 9), report
 
@@ -85,6 +123,11 @@ for seconds, (_, in_step), pose in zip(moments, events, poses, strict=True):
         out = math.sin(math.radians(expected)) / math.sin(math.radians(RELEASE))
         released_at = poses[0]["rounded"]["offsets"][at]
         assert abs(rounded["offsets"][at] / released_at - out) < 0.002, (seconds, at, out, rounded)
+
+    for view in ["end", "above"]:
+        for panel in ["ideal", "rounded"]:
+            check_strings(pose[panel][view], view == "above", (seconds, panel, view))
+        check_rings(rounded[view]["rings"], pose["ideal"][view]["conkers"], (seconds, view))
 
     if in_step == "all":
         assert all(abs(angle - RELEASE) < 0.01 for angle in ideal), (seconds, ideal)
