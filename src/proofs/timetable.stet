@@ -28,7 +28,6 @@ proof fn reduces(tick: Int) {
     }
   } by {
     cases at.denominator
-    cases at.numerator
   }
 }
 
@@ -47,8 +46,4 @@ proof fn splits(plan: Plan, at: Fraction) {
 proof fn same_remainder(row: [Conker], at: Fraction, count: Int, i: Int, j: Int) {
   require shows(row, Event { at, pattern: :groups(count) }), 0 <= i < row.size, 0 <= j < row.size
   claim in_step(row[i], row[j], at) == (i % count == j % count)
-
-  prove in_step(row[i], row[j], at) == in_step(row[j], row[i], at)
-  prove if i <= j { ((j - i) % count == 0) == (i % count == j % count) }
-  prove if j <= i { ((i - j) % count == 0) == (i % count == j % count) }
 }
