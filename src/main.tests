@@ -103,6 +103,22 @@ fn command_line(given: Setup) -> Text {
     + given.diameters.map(diameter => "{diameter}").join(" ")
 }
 
+test "the command plans for just the numbers that were typed" (family: Family) with scenarios {
+  given = family.setup()
+  with_tool(() => {
+    run = run_command(command_line(given))
+    planned = Plan(given) catch e {
+      expect run == refusal(1, "{advice(e)}")
+      return
+    }
+
+    expect run == CommandResult { stdout: report.text(planned) }
+    for row in printed.cutting_list(run.stdout) {
+      expect row.cut + row.size + given.clearance <= given.frame
+    }
+  })
+}
+
 test "the saved animation swings the very lengths that were printed" (family: Family)
     with scenarios {
   given = family.setup()
