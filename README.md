@@ -27,19 +27,33 @@ It exits with 1 if the row can't be hung, 2 for a wrong argument, and 3 if it ca
 The physics has no air, and weightless strings. [NOTES.md](NOTES.md) has the other choices.
 
 ## What's proved
-These hold for every row that is planned.
-- It has all of your conkers, in order, and each is given exactly one more swing than the last.
+These hold for every row that is planned. The proofs stop at the numbers that are handed to the list
+and the picture. Printing and drawing those is only tested.
+- The row has all of your conkers, in order, and each is given exactly one more swing than the last.
 - Every string, ideal or rounded, fits the frame with its conker and the clearance. That is checked
   for each string as the row is chosen, and the search is proved to end on a row that isn't too long.
 - Every length to cut is a mark on the ruler, within half a step of the ideal length.
-- At each announced fraction of the cycle, those swing counts put the row in just that pattern.
-- A rounded conker's length and period, as they're handed to the picture, come from the length to cut.
+- An ideal conker's period is the cycle over its swings, and its length is the one that the physics
+  solves for that period. A rounded conker has the length to cut, and the period that the physics
+  gives for that length. That the physics is right is only tested.
+- The timetable has the release, the reunion and every snake and split that NOTES.md calls for,
+  once each and in order, and nothing else.
+- At each announced fraction of the cycle, the swing counts put the row in just that pattern. Its
+  time in seconds is that fraction of the cycle, but for a float's rounding.
+- "In step" follows from the swing counts. A split lists every conker, and two share a group only if
+  they're in step, and always if they are. "All" and "none" are true whenever they're given.
 - The list is printed only after the animation has been saved.
 
 ## What's only tested
+Most of these tests run on generated setups, whose frames, clearances, sizes, angles and cycles have
+fractions. They have up to 20 conkers, on a frame of up to about 3 m.
 - The physics, including that an ideal string really makes its swings. It's compared with a
   step-by-step simulation of Newton's law.
-- That the row is the slowest that fits, and is refused only if none does.
-- That no pattern is left out of the timetable, that it's in order, and its verdicts on rounding.
-- The printed text and the SVG. Tests read the lengths back from both and compare them, and a script
-  plays the SVG in Chromium and checks where each conker is drawn. No other browser was tried.
+- That the row is planned for the numbers that you typed, is the slowest that fits, and is refused
+  only if none does.
+- The printed text, with its drift, scatter and verdicts. Tests read every column back, and check it
+  against the setup and the other columns. They also try a row of each size from 2 to 61.
+- The SVG. Tests read back that both panels swing the printed lengths, that each conker is on the end
+  of its string and each ring on its ideal conker, and that the timeline matches the timetable.
+- The animation as it plays. A script steps one row through its patterns in Chromium, and checks where
+  each conker, string and ring is laid out. It doesn't look at pixels, and no other browser was tried.
