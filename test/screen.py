@@ -1,0 +1,84 @@
+"""A Chromium window that plays a file in real time, and whose pixels a script can read."""
+import base64
+import json
+import os
+import struct
+import subprocess
+import zlib
+
+WIDTH, HEIGHT = 1000, 812
+
+
+class Screen:
+    def __enter__(self):
+        # Chromium reads commands from descriptor 3, and answers on 4.
+        self.browser = subprocess.Popen(
+            'exec timeout 300 chromium --headless --no-sandbox --user-data-dir=profile'
+            ' --remote-debugging-pipe 3<&0 4>&1 >/dev/null 2>&1',
+            shell=True, stdin=subprocess.PIPE, stdout=subprocess.PIPE)
+        self.unread, self.session = b"", {}
+        page = self.call("Target.createTarget", url="about:blank")
+        self.session = self.call("Target.attachToTarget", flatten=True, **page)
+        self.call("Page.enable")
+        self.call("Emulation.setDeviceMetricsOverride",
+                  width=WIDTH, height=HEIGHT, deviceScaleFactor=1, mobile=False)
+        return self
+
+    def __exit__(self, *_):
+        self.browser.communicate()  # It quits when its commands end.
+
+    def receive(self):
+        while b"\0" not in self.unread:
+            more = self.browser.stdout.read1()
+            assert more, "Chromium stopped"
+            self.unread += more
+        message, self.unread = self.unread.split(b"\0", 1)
+        return json.loads(message)
+
+    def call(self, method, **params):
+        command = {"id": 1, "method": method, "params": params, **self.session}
+        self.browser.stdin.write(json.dumps(command).encode() + b"\0")
+        self.browser.stdin.flush()
+        while "id" not in (answer := self.receive()):
+            pass
+        assert "result" in answer and "exceptionDetails" not in answer["result"], answer
+        return answer["result"]
+
+    def open(self, path):
+        self.call("Page.navigate", url="file://" + os.path.abspath(path))
+        self.run("""await new Promise(loaded =>
+          document.readyState == "complete" ? loaded() : addEventListener("load", loaded))""")
+
+    def run(self, script):
+        self.call("Runtime.evaluate", expression=f"(async () => {{{script}}})()", awaitPromise=True)
+
+    def pixels(self):
+        """What's on the screen now, as rows of (red, green, blue)."""
+        return read_png(base64.b64decode(self.call("Page.captureScreenshot")["data"]))
+
+
+def read_png(png):
+    assert struct.unpack(">IIBB", png[16:26]) == (WIDTH, HEIGHT, 8, 2), "it isn't 8-bit RGB"
+    packed, at = b"", 8
+    while at < len(png):
+        size, name = struct.unpack(">I4s", png[at:at + 8])
+        if name == b"IDAT":
+            packed += png[at + 8:at + 8 + size]
+        at += size + 12
+
+    # Each row is given a black pixel on its left, for its first one to be predicted from.
+    data, stride = zlib.decompress(packed), 1 + 3 * WIDTH
+    rows, above = [], bytes(3 + 3 * WIDTH)
+    for start in range(0, len(data), stride):
+        method, row = data[start], bytearray(3) + data[start + 1:start + stride]
+        for i in range(3, len(row)):
+            row[i] = (row[i] + predict(method, row[i - 3], above[i], above[i - 3])) % 256
+        rows.append(list(zip(row[3::3], row[4::3], row[5::3])))
+        above = row
+    return rows
+
+
+def predict(method, left, up, corner):
+    if method < 4:
+        return (0, left, up, (left + up) // 2)[method]
+    return min(left, up, corner, key=lambda value: abs(left + up - corner - value))
