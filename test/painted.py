@@ -10,9 +10,40 @@ import subprocess
 import sys
 import time
 
-from screen import Screen
+from screen import WIDTH, Screen
 
 GARDEN = "--frame 600 --angle 25 --cycle 40s 32 30 35 28 31 33 29 34 30 27 32 31"
+CROWD = "--frame 2000 --angle 90 --cycle 90s" + " 30" * 30
+
+# The rows of pixels that hold the two panels.
+PANELS = range(84, 618)
+
+# Paints each frame's time, in microseconds, as the colors of the first two pixels. It also holds
+# each frame up, as a slow machine would, which pulls a browser's clocks further apart.
+STAMP = """
+const svg = document.documentElement, [clock] = document.getAnimations();
+const dots = [0, 1].map(() => svg.appendChild(document.createElementNS(svg.namespaceURI, "rect")));
+await new Promise(stamped => requestAnimationFrame(function stamp() {
+  const digits = Math.round(clock.currentTime * 1000).toString(16).padStart(12, "0");
+  dots.forEach((dot, at) => dot.style = `x: ${at}px; width: 1px; height: 1px;
+    fill: #${digits.substr(6 * at, 6)}`);
+  for (const start = Date.now(); Date.now() < start + 50;);
+  if (clock.playState == "running") requestAnimationFrame(stamp);
+  stamped();
+}));
+"""
+
+# Chromium can leave a stale patch after a jump back in time, so this has it paint everything again.
+PAUSE = """
+for (const animation of document.getAnimations()) {
+  animation.pause();
+  animation.currentTime = %f;
+}
+for (const visibility of ["hidden", "visible"]) {
+  document.documentElement.style.visibility = visibility;
+  await new Promise(painted => requestAnimationFrame(() => requestAnimationFrame(painted)));
+}
+"""
 
 
 def play(screen, arguments):
@@ -36,6 +67,21 @@ def check_rings_show_no_drift_when_there_is_none(screen):
         assert gap <= 2, f"ring {at + 1} is {gap} pixels below its conker"
 
 
+def check_frame_shows_one_moment(screen, arguments):
+    """A frame that's caught in play looks just as the animation does when it's paused then."""
+    play(screen, arguments)
+    screen.run(STAMP)
+    playing = screen.pixels()
+    micros = int.from_bytes(bytes(playing[0][0] + playing[0][1]), "big")
+    screen.run(PAUSE % (micros / 1000))
+    paused = screen.pixels()
+
+    # A page reads its clock to only 0.1 ms, so an edge may be shaded a little differently.
+    wrong = [(x, y) for y in PANELS for x in range(WIDTH)
+             if max(abs(a - b) for a, b in zip(playing[y][x], paused[y][x])) > 128]
+    assert not wrong, f"at {micros} µs, {len(wrong)} pixels show another moment, as at {wrong[0]}"
+
+
 if not shutil.which("chromium"):
     with open(os.environ["SKIP_FILE"], "w") as reason:
         reason.write("Chromium isn't installed")
@@ -43,3 +89,5 @@ if not shutil.which("chromium"):
 
 with Screen() as screen:
     check_rings_show_no_drift_when_there_is_none(screen)
+    check_frame_shows_one_moment(screen, f"--ruler 5 {GARDEN}")
+    check_frame_shows_one_moment(screen, f"--ruler 25 {CROWD}")
