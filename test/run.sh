@@ -11,6 +11,12 @@ code=0
 test "$code" = 3
 grep -q 'the cutting list is incomplete' err
 
+# So is a list that would be lost, because it's going to the file that the animation replaces.
+code=0
+"$PROGRAM" --frame 600 --angle 25 --cycle 40s --ruler 1 32 30 > conkers.svg 2> err || code=$?
+test "$code" = 3
+grep -q 'the cutting list is being printed to the same file' err
+
 # Only the command line limits the row. This one is far longer than any garden.
 "$PROGRAM" --frame 3000 --angle 25 --cycle 10h --ruler 1 $(yes 30 | head -n 20000) > list.txt
 grep -q '^ 20000  *30 ' list.txt
