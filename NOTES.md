@@ -29,6 +29,7 @@
   under 3/4, and otherwise lost. For a line or a snake, that gap is half a swing.
 - The animation runs in real time, and the row is let go just once. So the rounded row drifts further
   with each cycle, as a real one would. The cutting list's predictions are for the first cycle.
-- The cutting list is printed only once its animation has been saved.
+- The cutting list is printed only once its animation has been saved. If both would go to one file,
+  neither is written, and the command exits with 3.
 - Lengths have up to 6 decimal places, and angles 3. To keep the arithmetic sound, a length above
   1e12 mm is refused, and so is a cycle in which the first conker would make over 1e12 swings.

@@ -44,6 +44,12 @@ fn advice(refusal: Refusal) -> LogLine {
   }
 }
 
+// Whether standard output goes to this file. A pipe or a terminal doesn't count.
+fn is_printing_to(path: Path) -> Bool {
+  is_file = io.stat(path)?.kind == :file
+  is_file and io.is_same_file(path, "/dev/stdout")
+}
+
 fn main() -> u8 {
   // A new list is never printed beside an old animation.
   claim before io.write_stdout(_) { io.save returned _ }
@@ -52,6 +58,17 @@ fn main() -> u8 {
   planned = Plan(options.setup()) catch e { return io.report(1, "conkers: {advice(e)}") }
 
   path: Path = options.svg?.path() else "conkers.svg"
+
+  // Saving replaces the file, so a list that's going there would be lost. If the system can't say
+  // where the list is going, that's no reason to refuse.
+  is_shared = is_printing_to(path) catch _ { false }
+  if is_shared {
+    return io.report(
+      3,
+      "conkers: can't save the animation: the cutting list is being printed to the same file",
+    )
+  }
+
   io.save(path, picture.svg(planned)) catch e {
     return io.report(3, "conkers: can't save the animation: {e}")
   }
