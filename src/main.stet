@@ -51,8 +51,19 @@ fn is_printing_to(path: Path) -> Bool {
 }
 
 fn main() -> u8 {
-  // A new list is never printed beside an old animation.
-  claim before io.write_stdout(_) { io.save returned _ }
+  // A list is only printed once the animation of that very plan has been saved.
+  claim before io.write_stdout(printed) {
+    any report.text(listed) returned list {
+      printed == list.bytes and any picture.svg(drawn) returned svg {
+        drawn == listed and io.save(_, svg.bytes) returned _
+      }
+    }
+  }
+
+  // Apart from the help, nothing else is printed, and no run succeeds without its list.
+  claim never uses Console except [io.write_stdout, cli.read, cli.report]
+  claim never uses Stdout except [io.write_stdout, cli.read, cli.report]
+  claim if result == 0 { cli.report called or io.write_stdout returned _ }
 
   options = cli.read<Options>("conkers") catch e { return cli.report(e) }
   planned = Plan(options.setup()) catch e { return io.report(1, "conkers: {advice(e)}") }
