@@ -46,8 +46,14 @@ for (const visibility of ["hidden", "visible"]) {
 """
 
 
-def play(screen, arguments):
+def save(arguments):
     subprocess.run([os.environ["PROGRAM"], *arguments.split()], check=True, capture_output=True)
+    with open("conkers.svg", "rb") as svg:
+        return svg.read()
+
+
+def play(screen, arguments):
+    save(arguments)
     screen.open("conkers.svg")
     time.sleep(2)  # By now the row has spread out, so some conkers are moving each way.
 
@@ -82,6 +88,20 @@ def check_frame_shows_one_moment(screen, arguments):
     assert not wrong, f"at {micros} µs, {len(wrong)} pixels show another moment, as at {wrong[0]}"
 
 
+def check_all_start_together(screen):
+    starts = screen.run("""
+      const animations = await Promise.all(document.getAnimations().map(one => one.ready));
+      return [...new Set(animations.map(one => one.startTime))];""")
+    assert len(starts) == 1, f"things are let go at each of these ms: {starts}"
+
+
+def check_rows_start_together_when_one_arrives_late(screen):
+    svg = save(f"--ruler 5 {GARDEN}")
+    cut = svg.index(b'<g id="rounded"')
+    screen.open_slowly([svg[:cut], svg[cut:]])
+    check_all_start_together(screen)
+
+
 if not shutil.which("chromium"):
     with open(os.environ["SKIP_FILE"], "w") as reason:
         reason.write("Chromium isn't installed")
@@ -91,3 +111,4 @@ with Screen() as screen:
     check_rings_show_no_drift_when_there_is_none(screen)
     check_frame_shows_one_moment(screen, f"--ruler 5 {GARDEN}")
     check_frame_shows_one_moment(screen, f"--ruler 25 {CROWD}")
+    check_rows_start_together_when_one_arrives_late(screen)

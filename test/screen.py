@@ -2,8 +2,11 @@
 import base64
 import json
 import os
+import socket
 import struct
 import subprocess
+import threading
+import time
 import zlib
 
 WIDTH, HEIGHT = 1000, 812
@@ -45,16 +48,37 @@ class Screen:
         return answer["result"]
 
     def open(self, path):
-        self.call("Page.navigate", url="file://" + os.path.abspath(path))
+        self.visit("file://" + os.path.abspath(path))
+
+    def open_slowly(self, pieces):
+        """Opens an SVG that arrives in these pieces, with time to paint after each."""
+        with socket.create_server(("127.0.0.1", 0)) as server:
+            threading.Thread(target=send_slowly, args=(server, pieces), daemon=True).start()
+            self.visit("http://%s:%d/" % server.getsockname())
+
+    def visit(self, url):
+        self.call("Page.navigate", url=url)
         self.run("""await new Promise(loaded =>
           document.readyState == "complete" ? loaded() : addEventListener("load", loaded))""")
 
     def run(self, script):
-        self.call("Runtime.evaluate", expression=f"(async () => {{{script}}})()", awaitPromise=True)
+        answer = self.call("Runtime.evaluate", expression=f"(async () => {{{script}}})()",
+                           awaitPromise=True, returnByValue=True)
+        return answer["result"].get("value")
 
     def pixels(self):
         """What's on the screen now, as rows of (red, green, blue)."""
         return read_png(base64.b64decode(self.call("Page.captureScreenshot")["data"]))
+
+
+def send_slowly(server, pieces):
+    with server.accept()[0] as browser, browser.makefile("rb") as request:
+        while request.readline().strip():
+            pass
+        browser.sendall(b"HTTP/1.0 200 OK\r\nContent-Type: image/svg+xml\r\n\r\n")
+        for piece in pieces:
+            browser.sendall(piece)
+            time.sleep(0.2)
 
 
 def read_png(png):
