@@ -73,9 +73,8 @@ def check_rings_show_no_drift_when_there_is_none(screen):
         assert gap <= 2, f"ring {at + 1} is {gap} pixels below its conker"
 
 
-def check_frame_shows_one_moment(screen, arguments):
+def check_frame_shows_one_moment(screen):
     """A frame that's caught in play looks just as the animation does when it's paused then."""
-    play(screen, arguments)
     screen.run(STAMP)
     playing = screen.pixels()
     micros = int.from_bytes(bytes(playing[0][0] + playing[0][1]), "big")
@@ -102,6 +101,15 @@ def check_rows_start_together_when_one_arrives_late(screen):
     check_all_start_together(screen)
 
 
+def check_plays_as_one_however_it_arrives(screen, arguments, piece_count):
+    svg = save(arguments)
+    size = len(svg) // piece_count + 1
+    screen.open_slowly([svg[at:at + size] for at in range(0, len(svg), size)])
+    check_all_start_together(screen)
+    time.sleep(2)
+    check_frame_shows_one_moment(screen)
+
+
 if not shutil.which("chromium"):
     with open(os.environ["SKIP_FILE"], "w") as reason:
         reason.write("Chromium isn't installed")
@@ -109,6 +117,7 @@ if not shutil.which("chromium"):
 
 with Screen() as screen:
     check_rings_show_no_drift_when_there_is_none(screen)
-    check_frame_shows_one_moment(screen, f"--ruler 5 {GARDEN}")
-    check_frame_shows_one_moment(screen, f"--ruler 25 {CROWD}")
     check_rows_start_together_when_one_arrives_late(screen)
+    for row in [f"--ruler 5 {GARDEN}", f"--ruler 25 {CROWD}"]:
+        for piece_count in [1, 20]:
+            check_plays_as_one_however_it_arrives(screen, row, piece_count)
