@@ -11,11 +11,7 @@ text { font: 14px Georgia, 'Times New Roman', serif; fill: #4a3524; text-anchor:
 .wood { stroke: #c9a877; stroke-width: 7; stroke-linecap: round; fill: none }
 .string { fill: none; stroke: #8c7b66; stroke-width: 1; vector-effect: non-scaling-stroke }
 .ring { fill: none; stroke: #16889a; stroke-width: 1.5; vector-effect: non-scaling-stroke }
-.swing { animation: swing linear infinite }
-.sway { animation: sway linear infinite }
-.stretch { animation: stretch linear infinite }
-.marker { animation: marker linear infinite }
-.glow { fill: #ffd978; opacity: 0; animation: glow linear infinite }
+.glow { fill: #ffd978; opacity: 0 }
 @keyframes marker { from { transform: translateX(0) } to { transform: translateX(var(--reach)) } }
 @keyframes glow { 0%, 100% { opacity: 1 } 2.5%, 97.5% { opacity: 0 } }
 </style>

@@ -11,6 +11,10 @@ import ./top_view
 
 const look: Html = embed "look.html"
 
+// This starts every animation, so it has to come last. A browser paints a file as it arrives, and
+// would otherwise let each conker go as soon as it had read it.
+const let_go: Html = embed "let_go.html"
+
 pub fn svg(plan: Plan) -> Text {
   page: Html = """
     <svg xmlns="http://www.w3.org/2000/svg" viewBox="0 0 1000 812">
@@ -24,6 +28,7 @@ pub fn svg(plan: Plan) -> Text {
     <g id="ideal" transform="translate(255 84)">{panel(plan, :ideal)}</g>
     <g id="rounded" transform="translate(745 84)">{panel(plan, :rounded)}</g>
     <g transform="translate(20 642)">{timeline.draw(plan)}</g>
+    {let_go}
     </svg>
 
     """

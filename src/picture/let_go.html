@@ -1,0 +1,7 @@
+<style>
+.swing { animation: swing linear infinite }
+.sway { animation: sway linear infinite }
+.stretch { animation: stretch linear infinite }
+.marker { animation: marker linear infinite }
+.glow { animation: glow linear infinite }
+</style>
