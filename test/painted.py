@@ -45,6 +45,15 @@ for (const visibility of ["hidden", "visible"]) {
 }
 """
 
+# Holds the animation at a moment, though the browser still takes it to be playing.
+LINGER = """
+for (const animation of document.getAnimations()) {
+  animation.playbackRate = 1e-9;
+  animation.currentTime = %f;
+}
+await new Promise(painted => requestAnimationFrame(() => requestAnimationFrame(painted)));
+"""
+
 
 def save(arguments):
     subprocess.run([os.environ["PROGRAM"], *arguments.split()], check=True, capture_output=True)
@@ -73,18 +82,30 @@ def check_rings_show_no_drift_when_there_is_none(screen):
         assert gap <= 2, f"ring {at + 1} is {gap} pixels below its conker"
 
 
+def check_looks_as_when_paused(screen, playing, ms):
+    screen.run(PAUSE % ms)
+    paused = screen.pixels()
+
+    # A page reads its clock to only 0.1 ms, so an edge may be shaded a little differently.
+    wrong = [(x, y) for y in PANELS if playing[y] != paused[y] for x in range(WIDTH)
+             if max(abs(a - b) for a, b in zip(playing[y][x], paused[y][x])) > 128]
+    assert not wrong, f"at {ms:.1f} ms, {len(wrong)} pixels are wrong, such as {wrong[0]}"
+
+
 def check_frame_shows_one_moment(screen):
     """A frame that's caught in play looks just as the animation does when it's paused then."""
     screen.run(STAMP)
     playing = screen.pixels()
     micros = int.from_bytes(bytes(playing[0][0] + playing[0][1]), "big")
-    screen.run(PAUSE % (micros / 1000))
-    paused = screen.pixels()
+    check_looks_as_when_paused(screen, playing, micros / 1000)
 
-    # A page reads its clock to only 0.1 ms, so an edge may be shaded a little differently.
-    wrong = [(x, y) for y in PANELS for x in range(WIDTH)
-             if max(abs(a - b) for a, b in zip(playing[y][x], paused[y][x])) > 128]
-    assert not wrong, f"at {micros} µs, {len(wrong)} pixels show another moment, as at {wrong[0]}"
+
+def check_nothing_vanishes_as_conkers_pass_under_the_bar(screen):
+    """At a quarter of the cycle, every other ideal conker hangs straight down."""
+    save(f"--ruler 5 {GARDEN}")
+    screen.open("conkers.svg")
+    screen.run(LINGER % 10_000.0001)
+    check_looks_as_when_paused(screen, screen.pixels(), 10_000.05)
 
 
 def check_all_start_together(screen):
@@ -117,6 +138,7 @@ if not shutil.which("chromium"):
 
 with Screen() as screen:
     check_rings_show_no_drift_when_there_is_none(screen)
+    check_nothing_vanishes_as_conkers_pass_under_the_bar(screen)
     check_rows_start_together_when_one_arrives_late(screen)
     for row in [f"--ruler 5 {GARDEN}", f"--ruler 25 {CROWD}"]:
         for piece_count in [1, 20]:
