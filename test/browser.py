@@ -50,9 +50,12 @@ const pose = panel => ({
   end: view(panel, ":scope > g > circle", ".swing .string", ".swing"),
   above: view(panel, ".wood:not([opacity])", ".stretch", ".sway"),
 });
+const fixedStrokes = () => [...document.querySelectorAll("svg *")]
+  .filter(shape => getComputedStyle(shape).vectorEffect != "none")
+  .map(shape => [shape.outerHTML, [..."abcd"].map(entry => shape.getCTM()[entry])]);
 document.body.textContent = JSON.stringify(moments.map(seconds => {
   for (const animation of document.getAnimations()) animation.currentTime = seconds * 1000;
-  return { ideal: pose("ideal"), rounded: pose("rounded") };
+  return { ideal: pose("ideal"), rounded: pose("rounded"), fixed_strokes: fixedStrokes() };
 }));
 """
 
@@ -94,6 +97,16 @@ def check_rings(rings, ideal_conkers, where):
         assert max(map(math.dist, ring, conker)) < 0.01, (where, ring, conker)
 
 
+def check_none_is_squashed(fixed_strokes, seconds):
+    """A shape whose stroke keeps its width is only ever moved, turned or scaled evenly.
+
+    A browser makes room for such a stroke by undoing the shape's transform. The flatter the shape,
+    the more memory that takes, until there's none left to paint the rest of the picture.
+    """
+    for shape, (a, b, c, d) in fixed_strokes:
+        assert math.dist((a, b), (d, -c)) < 1e-6 * math.hypot(a, b), (seconds, shape, (a, b, c, d))
+
+
 if not shutil.which("chromium"):
     with open(os.environ["SKIP_FILE"], "w") as reason:
         reason.write("Chromium isn't installed")
@@ -124,6 +137,7 @@ for seconds, (_, in_step), pose in zip(moments, events, poses, strict=True):
         released_at = poses[0]["rounded"]["offsets"][at]
         assert abs(rounded["offsets"][at] / released_at - out) < 0.002, (seconds, at, out, rounded)
 
+    check_none_is_squashed(pose["fixed_strokes"], seconds)
     for view in ["end", "above"]:
         for panel in ["ideal", "rounded"]:
             check_strings(pose[panel][view], view == "above", (seconds, panel, view))
