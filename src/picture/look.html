@@ -10,6 +10,8 @@ text { font: 14px Georgia, 'Times New Roman', serif; fill: #4a3524; text-anchor:
 .grass { fill: #a9bd7e }
 .wood { stroke: #c9a877; stroke-width: 7; stroke-linecap: round; fill: none }
 .string { fill: none; stroke: #8c7b66; stroke-width: 1; vector-effect: non-scaling-stroke }
+/* A non-scaling stroke can use up a browser's memory as its shape is squashed flat. */
+.stretch { vector-effect: none }
 .ring { fill: none; stroke: #16889a; stroke-width: 1.5; vector-effect: non-scaling-stroke }
 .glow { fill: #ffd978; opacity: 0 }
 @keyframes marker { from { transform: translateX(0) } to { transform: translateX(var(--reach)) } }
