@@ -10,13 +10,13 @@ import subprocess
 import sys
 import time
 
-from screen import WIDTH, Screen
+from screen import HEIGHT, WIDTH, Screen
 
 GARDEN = "--frame 600 --angle 25 --cycle 40s 32 30 35 28 31 33 29 34 30 27 32 31"
 CROWD = "--frame 2000 --angle 90 --cycle 90s" + " 30" * 30
 
-# The rows of pixels that hold the two panels.
-PANELS = range(84, 618)
+# Every row of pixels but the first, which has the stamp.
+ROWS = range(1, HEIGHT)
 
 # Paints each frame's time, in microseconds, as the colors of the first two pixels. It also holds
 # each frame up, as a slow machine would, which pulls a browser's clocks further apart.
@@ -87,7 +87,7 @@ def check_looks_as_when_paused(screen, playing, ms):
     paused = screen.pixels()
 
     # A page reads its clock to only 0.1 ms, so an edge may be shaded a little differently.
-    wrong = [(x, y) for y in PANELS if playing[y] != paused[y] for x in range(WIDTH)
+    wrong = [(x, y) for y in ROWS if playing[y] != paused[y] for x in range(WIDTH)
              if max(abs(a - b) for a, b in zip(playing[y][x], paused[y][x])) > 128]
     assert not wrong, f"at {ms:.1f} ms, {len(wrong)} pixels are wrong, such as {wrong[0]}"
 
@@ -98,6 +98,11 @@ def check_frame_shows_one_moment(screen):
     playing = screen.pixels()
     micros = int.from_bytes(bytes(playing[0][0] + playing[0][1]), "big")
     check_looks_as_when_paused(screen, playing, micros / 1000)
+
+
+def check_marker_keeps_time_with_the_row(screen):
+    play(screen, "--frame 600 --angle 25 --cycle 4s --ruler 1 32 30 35")  # The marker is fast here.
+    check_frame_shows_one_moment(screen)
 
 
 def check_nothing_vanishes_as_conkers_pass_under_the_bar(screen):
@@ -138,6 +143,7 @@ if not shutil.which("chromium"):
 
 with Screen() as screen:
     check_rings_show_no_drift_when_there_is_none(screen)
+    check_marker_keeps_time_with_the_row(screen)
     check_nothing_vanishes_as_conkers_pass_under_the_bar(screen)
     check_rows_start_together_when_one_arrives_late(screen)
     for row in [f"--ruler 5 {GARDEN}", f"--ruler 25 {CROWD}"]:
