@@ -14,8 +14,9 @@ text { font: 14px Georgia, 'Times New Roman', serif; fill: #4a3524; text-anchor:
 .stretch { vector-effect: none }
 .ring { fill: none; stroke: #16889a; stroke-width: 1.5; vector-effect: non-scaling-stroke }
 .glow { fill: #ffd978; opacity: 0 }
-@keyframes marker { from { transform: translateX(0) } to { transform: translateX(var(--reach)) } }
-@keyframes glow { 0%, 100% { opacity: 1 } 2.5%, 97.5% { opacity: 0 } }
+/* Changing `order` keeps these on the same clock as the conkers. */
+@keyframes marker { from { transform: translateX(0) } to { transform: translateX(var(--reach)); order: 1 } }
+@keyframes glow { 0%, 100% { opacity: 1 } 2.5%, 97.5% { opacity: 0; order: 1 } }
 </style>
 <defs>
 <radialGradient id="gloss" cx="0.35" cy="0.4" r="0.7">
