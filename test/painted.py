@@ -33,16 +33,12 @@ await new Promise(stamped => requestAnimationFrame(function stamp() {
 }));
 """
 
-# Chromium can leave a stale patch after a jump back in time, so this has it paint everything again.
 PAUSE = """
 for (const animation of document.getAnimations()) {
   animation.pause();
   animation.currentTime = %f;
 }
-for (const visibility of ["hidden", "visible"]) {
-  document.documentElement.style.visibility = visibility;
-  await new Promise(painted => requestAnimationFrame(() => requestAnimationFrame(painted)));
-}
+await new Promise(painted => requestAnimationFrame(() => requestAnimationFrame(painted)));
 """
 
 # Holds the animation at a moment, though the browser still takes it to be playing.
