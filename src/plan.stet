@@ -35,9 +35,10 @@ spec fn clears_ground(setup: Setup, conker: Conker) -> Bool {
   setup.frame.units - lowest >= setup.clearance.units
 }
 
+// Of two marks that are equally near, only the longer will do.
 spec fn is_on_nearest_mark(ruler: Length, conker: Conker) -> Bool {
   conker.cut.units % ruler.units == 0
-    and -ruler.units <= 2 * (conker.cut.units - conker.ideal.units) <= ruler.units
+    and -ruler.units < 2 * (conker.cut.units - conker.ideal.units) <= ruler.units
 }
 
 // Conkers are numbered from 1, as on the cutting list.
