@@ -2,7 +2,7 @@ import ../printed
 import ../report
 import ../samples { Family, garden }
 import ../setup { Setup }
-import ./drawn { fields, only_number }
+import ./drawn { fields, numbers, only_number }
 
 fn card_at(ruler: setup.Length, label: Str) -> Text {
   plan = Plan(Setup { ..garden(), ruler }) catch _ { panic("the garden's row can be hung") }
@@ -52,6 +52,28 @@ test "the timeline keeps the printed timetable's times, patterns and groups" (fa
       expect colored.size == 1
     } else {
       expect colored.join(" | ") == event.in_step
+    }
+  }
+}
+
+test "each card has its fraction, and a still of the printed row at that moment" (family: Family) {
+  plan = Plan(family.setup()) catch _ { return }
+  list = report.text(plan)
+  cuts = printed.cutting_list(list)
+  cards = draw(plan).into_text().split_text(`class="glow"`).list()[1..]
+  for at, event in printed.announcements(list) {
+    fraction = "{event.numerator}/{event.denominator}"
+    expect cards[at].contains(">{fraction.trim_suffix("/1")}<")
+
+    across = numbers(cards[at], "cx='", "'")
+    out = numbers(cards[at], "cy='", "'")
+    expect across.size == cuts.size
+    for dot in 1..across.size { expect across[dot - 1] < across[dot] }
+
+    // A drift is printed to 3 places, which can move a dot by up to 0.08 pixels.
+    for dot, row in cuts {
+      swings = (F64(row.swings) + row.drift) * F64(event.numerator) / F64(event.denominator)
+      expect out[dot].is_near(still_reach * top_view.sideways(plan, swings), 0.1)
     }
   }
 }
