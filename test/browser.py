@@ -3,7 +3,7 @@
 
 The rounded conkers have to be where Newton's law puts the lengths on the printed cutting list, and
 the ideal ones have to be in the printed groups. In every view, a conker has to be on the end of its
-string, and a ring on its ideal conker.
+string, and a ring on its ideal conker. The timeline has to point at the pattern that's showing.
 """
 import json
 import math
@@ -50,12 +50,25 @@ const pose = panel => ({
   end: view(panel, ":scope > g > circle", ".swing .string", ".swing"),
   above: view(panel, ".wood:not([opacity])", ".stretch", ".sway"),
 });
+const timeline = () => {
+  const marker = document.querySelector(".marker");
+  const track = marker.parentNode.querySelector(".wood").getBBox();
+  return {
+    part: (new DOMMatrix(getComputedStyle(marker).transform).e - track.x) / track.width,
+    glows: [...document.querySelectorAll(".glow")].map(card => +getComputedStyle(card).opacity),
+  };
+};
 const fixedStrokes = () => [...document.querySelectorAll("svg *")]
   .filter(shape => getComputedStyle(shape).vectorEffect != "none")
   .map(shape => [shape.outerHTML, [..."abcd"].map(entry => shape.getCTM()[entry])]);
 document.body.textContent = JSON.stringify(moments.map(seconds => {
   for (const animation of document.getAnimations()) animation.currentTime = seconds * 1000;
-  return { ideal: pose("ideal"), rounded: pose("rounded"), fixed_strokes: fixedStrokes() };
+  return {
+    ideal: pose("ideal"),
+    rounded: pose("rounded"),
+    timeline: timeline(),
+    fixed_strokes: fixedStrokes(),
+  };
 }));
 """
 
@@ -95,6 +108,16 @@ def check_strings(view, is_from_above, where):
 def check_rings(rings, ideal_conkers, where):
     for ring, conker in zip(rings, ideal_conkers, strict=True):
         assert max(map(math.dist, ring, conker)) < 0.01, (where, ring, conker)
+
+
+def check_timeline(timeline, seconds, moments):
+    """The marker is at this moment, and only its card glows. A cycle's ends are one moment."""
+    def is_now(part):
+        return abs(math.remainder(part - seconds / CYCLE, 1)) < 1e-5
+
+    assert is_now(timeline["part"]), (seconds, timeline)
+    for moment, glow in zip(moments, timeline["glows"], strict=True):
+        assert abs(glow - (1 if is_now(moment / CYCLE) else 0)) < 0.001, (seconds, timeline)
 
 
 def check_none_is_squashed(fixed_strokes, seconds):
@@ -137,6 +160,7 @@ for seconds, (_, in_step), pose in zip(moments, events, poses, strict=True):
         released_at = poses[0]["rounded"]["offsets"][at]
         assert abs(rounded["offsets"][at] / released_at - out) < 0.002, (seconds, at, out, rounded)
 
+    check_timeline(pose["timeline"], seconds, moments)
     check_none_is_squashed(pose["fixed_strokes"], seconds)
     for view in ["end", "above"]:
         for panel in ["ideal", "rounded"]:
