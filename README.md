@@ -15,7 +15,7 @@ cutting buys. [test/golden/garden.txt](test/golden/garden.txt) is the list for t
 
 | Argument | What it is |
 |-|-|
-| `DIAMETER...` | Two or more conkers' sizes in mm, from the longest string to the shortest |
+| `DIAMETER...` | Two or more conkers' sizes in mm, from the slowest swinger to the fastest |
 | `--frame MM` | The height of the bar above the ground |
 | `--angle DEGREES` | How far from the vertical the strings are let go, up to 90 |
 | `--cycle TIME` | How long until the row lines up again, such as `40s` or `1m30s` |

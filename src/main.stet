@@ -7,7 +7,7 @@ import ./setup { Cycle, Diameters, Gap, Length, Release, Setup }
 
 // Plans a pendulum wave of conkers. Saves an animation of it, and prints the cutting list.
 data Options {
-  diameters: Diameters,  // each conker's diameter in mm, from the longest string to the shortest
+  diameters: Diameters,  // each conker's diameter in mm, from the slowest swinger to the fastest
   frame: Length,         // the height of the bar above the ground
   angle: Release,        // how far from the vertical the strings are let go
   cycle: Cycle,          // how long until the row lines up again, such as 40s
