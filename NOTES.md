@@ -6,7 +6,9 @@
 - **Does a string's length include its knots?** No. It runs from the bar to the top of the conker,
   since that is what sets the timing. The cutting list says to leave extra for tying.
 - **Should air slow the conkers?** The family gives no weights, so it doesn't. Real swings shrink,
-  and a wide release then runs a little faster than predicted.
+  and a wide release then runs a little faster than predicted. By a rough simulation of README.md's
+  row, air alone would leave the reunion clear from 45°, but ragged from 60° and lost from 90°.
+  Nothing warns of that.
 
 ## Rules that always hold
 1. With ideal strings, each conker makes exactly one more swing per cycle than the one before it.
@@ -29,6 +31,7 @@
   under 3/4, and otherwise lost. For a line or a snake, that gap is half a swing.
 - The animation runs in real time, and the row is let go just once. So the rounded row drifts further
   with each cycle, as a real one would. The cutting list's predictions are for the first cycle.
+- The picture holds both rows at the release until the whole file has arrived.
 - The cutting list is printed only once its animation has been saved. If both would go to one file,
   neither is written, and the command exits with 3.
 - Lengths have up to 6 decimal places, and angles 3. To keep the arithmetic sound, a length above

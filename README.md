@@ -32,7 +32,8 @@ and the picture. Printing and drawing those is only tested.
 - The row has all of your conkers, in order, and each is given exactly one more swing than the last.
 - Every string, ideal or rounded, fits the frame with its conker and the clearance. That is checked
   for each string as the row is chosen, and the search is proved to end on a row that isn't too long.
-- Every length to cut is a mark on the ruler, within half a step of the ideal length.
+- Every length to cut is a mark on the ruler, within half a step of the ideal length. A tie goes to
+  the longer mark.
 - An ideal conker's period is the cycle over its swings, and its length is the one that the physics
   solves for that period. A rounded conker has the length to cut, and the period that the physics
   gives for that length. That the physics is right is only tested.
@@ -42,7 +43,8 @@ and the picture. Printing and drawing those is only tested.
   time in seconds is that fraction of the cycle, but for a float's rounding.
 - "In step" follows from the swing counts. A split lists every conker, and two share a group only if
   they're in step, and always if they are. "All" and "none" are true whenever they're given.
-- The list is printed only after the animation has been saved.
+- The list is printed only after the animation of the same plan has been saved. Apart from the help,
+  nothing else goes to standard output, and no run succeeds without printing its list.
 
 ## What's only tested
 Most of these tests run on generated setups, whose frames, clearances, sizes, angles and cycles have
@@ -56,4 +58,7 @@ fractions. They have up to 20 conkers, on a frame of up to about 3 m.
 - The SVG. Tests read back that both panels swing the printed lengths, that each conker is on the end
   of its string and each ring on its ideal conker, and that the timeline matches the timetable.
 - The animation as it plays. A script steps one row through its patterns in Chromium, and checks where
-  each conker, string and ring is laid out. It doesn't look at pixels, and no other browser was tried.
+  each conker, string and ring is laid out, and where the timeline points. Another checks on a few rows
+  that everything starts together, even if the file arrives slowly, and that a frame caught in play
+  looks like the paused one. No other browser was tried.
+- That the animation is saved where you asked, and never over the file that the list is going to.
