@@ -1,25 +1,28 @@
 # Notes
 
 ## Open questions about the spec
-- **What does the frame allow?** We take the frame's height as the drop from the bar to the ground,
-  and keep the bottom of every conker 10 mm above it. `--clearance` changes that gap.
-- **Does a string's length include its knots?** No. It runs from the bar to the top of the conker,
-  since that is what sets the timing. The cutting list says to leave extra for tying.
-- **Should air slow the conkers?** The family gives no weights, so it doesn't. Real swings shrink,
-  and a wide release then runs a little faster than predicted. By a rough simulation of README.md's
-  row, air alone would leave the reunion clear from 45°, but ragged from 60° and lost from 90°.
-  Nothing warns of that.
+None.
 
 ## Rules that always hold
 1. With ideal strings, each conker makes exactly one more swing per cycle than the one before it.
-2. No conker hits the ground: every string, ideal or rounded, fits the frame with its conker on it.
+2. No conker, ideal or as cut, hangs nearer the ground than the list says: every string fits the
+   frame with its conker and the clearance.
 3. An ideal string really gives its number of swings, at the angle that we release it from.
 4. Every length on the cutting list is a mark on our ruler, and no mark is nearer the ideal length.
 5. A grouping is announced at an exact fraction of the cycle, and the ideal row is then in just
    those groups.
 6. The rounded animation swings precisely the lengths on the cutting list.
+7. The list and the picture both warn when the release is above 30°, and neither does otherwise.
 
 ## Other rules
+- The frame's height is the drop from the bar to the ground. The clearance is the gap under a conker,
+  and is 10 mm unless `--clearance` is given. The list always says it, exactly and without trailing
+  zeros.
+- A length runs from the bar to the top of the conker, without knots.
+- The physics has no air, since we don't know the conkers' weights. The warning about it changes no
+  length, time or verdict, and the run still exits with 0.
+- The warning ends the list. The picture has the same two sentences, whole, on a band above its title,
+  where they cover nothing.
 - A swing is there and back.
 - A conker is a uniform ball that turns with its weightless string. Gravity is 9.80665 m/s².
 - The first conker makes the fewest swings with which the whole row fits, both ideal and rounded. A
