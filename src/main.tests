@@ -8,6 +8,7 @@ import ./samples { Family }
 const garden = "--frame 600 --angle 25 --cycle 40s --ruler 1 32 30 35 28 31 33 29 34 30 27 32 31"
 const garden_report: [u8] = embed "../test/golden/garden.txt"
 const fractions_report: [u8] = embed "../test/golden/fractions.txt"
+const clearance_report: [u8] = embed "../test/golden/clearance.txt"
 
 fn with_tool(scene: fn()) { scenarios.run(main, autostart: false, scene) }
 
@@ -47,6 +48,21 @@ test "a smaller or larger clearance changes what fits" with scenarios {
   with_tool(() => {
     expect run_command("{garden} --frame 590 --clearance 0").stdout.contains("26   557.868")
     expect not run_command("{garden} --clearance 11").stdout.contains("557.868")
+  })
+}
+
+test "the report for a clearance that was given" with scenarios {
+  with_tool(() => {
+    expect run_command("--frame 450 --angle 20 --cycle 20s --ruler 2 --clearance 12.50 30 28 33")
+      == CommandResult { stdout: clearance_report.utf8_lossy() }
+  })
+}
+
+test "the clearance is printed with all of its digits, and no more" with scenarios {
+  (typed, shown) = each(("0", "0"), ("0.000001", "0.000001"), ("100.0", "100"))
+  with_tool(() => {
+    expect run_command("{garden} --clearance {typed}").stdout
+      .contains("knots.\nEvery conker hangs at least {shown} mm above the ground.\n")
   })
 }
 

@@ -29,6 +29,12 @@ pub fn cutting_list(report: Str) -> List<Cut> {
   })
 }
 
+// How far above the ground the list says that every conker hangs.
+pub fn clearance(report: Str) -> Mm {
+  (_, some(rest)) = report.cut_text("\nEvery conker hangs at least ") else panic("the list says so")
+  length(rest.cut_text(" mm above the ground.\n").0)
+}
+
 pub fn announcements(report: Str) -> List<Announcement> {
   rows_under(report, "WHAT TO WATCH FOR").map(row => {
     [at, seconds, pattern, verdict, scatter, in_step] = row else panic("an event has six cells")

@@ -25,6 +25,7 @@ fn cutting_list(plan: Plan) -> Text {
   "CUTTING LIST\n"
     + unicode.format_table(rows, List.filled(6, unicode.Align.right))
     + "\nMeasure from the bar to the top of the conker, and leave extra string for the knots.\n"
+    + "Every conker hangs at least {exact_text(plan.setup.clearance)} mm above the ground.\n"
     + "Swings are there and back, per cycle. Drift is the swings that rounding gains in a cycle.\n"
 }
 

@@ -2,7 +2,7 @@
 import ./newton
 import ./printed { Announcement, Cut }
 import ./samples { Family, garden }
-import ./setup { Length, Setup }
+import ./setup { Length, Mm, Setup }
 
 // How far a number can move when it's printed to this many places.
 fn rounding(places: Int) -> F64 { 0.5 / F64(10).powi(places) + 1e-9 }
@@ -21,6 +21,14 @@ fn check_cutting_list(given: Setup, cuts: [Cut]) {
     margin = rounding(3) + 1e-6 * swings
     expect angle_at_quarter(given, row, swings + margin) > 0.0
     expect angle_at_quarter(given, row, swings - margin) < 0.0
+  }
+}
+
+fn check_clearance(given: Setup, cuts: [Cut], promised: Mm) {
+  expect promised == given.clearance
+  for row in cuts {
+    room = given.frame - promised - row.size
+    expect row.cut <= room and row.ideal <= F64(room) + rounding(3)
   }
 }
 
@@ -88,6 +96,7 @@ fn check_announcement(given: Setup, cuts: [Cut], event: Announcement) {
 fn check_report(given: Setup, report: Str) {
   cuts = printed.cutting_list(report)
   check_cutting_list(given, cuts)
+  check_clearance(given, cuts, printed.clearance(report))
   for event in printed.announcements(report) { check_announcement(given, cuts, event) }
 }
 

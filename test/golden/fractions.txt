@@ -11,6 +11,7 @@ Conker  Size mm  Swings  Ideal mm    CUT mm   Drift
      7     27.3      33   358.075   358.775  -0.031
 
 Measure from the bar to the top of the conker, and leave extra string for the knots.
+Every conker hangs at least 2.5 mm above the ground.
 Swings are there and back, per cycle. Drift is the swings that rounding gains in a cycle.
 
 WHAT TO WATCH FOR

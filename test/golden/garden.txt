@@ -16,6 +16,7 @@ Conker  Size mm  Swings  Ideal mm  CUT mm   Drift
     12       31      37   267.620     268  -0.025
 
 Measure from the bar to the top of the conker, and leave extra string for the knots.
+Every conker hangs at least 10 mm above the ground.
 Swings are there and back, per cycle. Drift is the swings that rounding gains in a cycle.
 
 WHAT TO WATCH FOR
