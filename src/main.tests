@@ -9,6 +9,7 @@ const garden = "--frame 600 --angle 25 --cycle 40s --ruler 1 32 30 35 28 31 33 2
 const garden_report: [u8] = embed "../test/golden/garden.txt"
 const fractions_report: [u8] = embed "../test/golden/fractions.txt"
 const clearance_report: [u8] = embed "../test/golden/clearance.txt"
+const reports_by_angle = embed "../test/golden/angles/"
 
 fn with_tool(scene: fn()) { scenarios.run(main, autostart: false, scene) }
 
@@ -27,6 +28,29 @@ test "the report for a setup with no whole number in it" with scenarios {
   with_tool(() => {
     expect run_command("{options} 31.5 28.25 30.1 34.75 29.9 32.125 27.3")
       == CommandResult { stdout: fractions_report.utf8_lossy() }
+  })
+}
+
+test "the report ends with a warning above 30 degrees, but not at 30" with scenarios {
+  (angle, others) = each(
+    ("30", "--frame 600 --cycle 30s --ruler 1 32 30 35 28"),
+    ("30.001", "--frame 600 --cycle 30s --ruler 1 32 30 35 28"),
+    ("45", "--frame 800 --cycle 30s --ruler 5 --clearance 0 30 30"),
+    ("90", "{garden} --ruler 0.5"),
+  )
+
+  (_, expected) = reports_by_angle.first_where(((name, _)) => name == "{angle}.txt")
+    else panic("each angle has its report")
+  with_tool(() => {
+    expect run_command("{others} --angle {angle}")
+      == CommandResult { stdout: expected.utf8_lossy() }
+  })
+}
+
+test "a wide release that's refused gets no warning" with scenarios {
+  with_tool(() => {
+    expect run_command("--frame 100 --angle 60 --cycle 30s --ruler 1 --clearance 70 30 30")
+      == refusal(1, "conker 1 leaves no room for a string under this frame")
   })
 }
 

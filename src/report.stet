@@ -1,12 +1,15 @@
 // The text that the family takes to the garden.
 import unicode
+import ./air
 import ./motion
 import ./plan { Plan }
 import ./setup { exact_text }
 import ./timetable { InStep }
 
 pub fn text(plan: Plan) -> Text {
-  ["{plan.setup.summary()}.\n", cutting_list(plan), what_to_watch(plan)].join("\n")
+  list = ["{plan.setup.summary()}.\n", cutting_list(plan), what_to_watch(plan)].join("\n")
+  (problem, advice) = air.warning(plan.setup.angle) else return list
+  "{list}\n{problem}\n{advice}\n"
 }
 
 fn cutting_list(plan: Plan) -> Text {
