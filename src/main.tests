@@ -159,6 +159,40 @@ test "the command plans for just the numbers that were typed" (family: Family) w
   })
 }
 
+fn check_warnings(given: Setup, is_wide: Bool) {
+  problem = "Warning: air shrinks wide swings, so real patterns may be more ragged than predicted."
+  remedy = "For a clearer wave, plan again with an angle of 30° or less."
+  run = run_command(command_line(given))
+  expect run.exit_code == 0 and run.stderr == ""
+  expect run.stdout.ends_with("swing.\n\n{problem}\n{remedy}\n") == is_wide
+
+  svg = read_file("conkers.svg") else panic("a run that succeeds saves its animation")
+  times = if is_wide { 1 } else { 0 }
+  for sentence in [problem, remedy] {
+    expect run.stdout.count(sentence) == times
+    expect svg.count(">{sentence}</text>") == times
+  }
+
+  // Without a warning, the picture has no band, and keeps no room for one.
+  if not is_wide {
+    expect svg.contains(`viewBox="0 0 1000 812"`) and not svg.contains("warning")
+  }
+}
+
+test "the list and the picture both start to warn just above 30 degrees" with scenarios {
+  with_tool(() => {
+    check_warnings(Setup { ..samples.garden(), angle: 30.001 }, true)
+    check_warnings(Setup { ..samples.garden(), angle: 30 }, false)
+  })
+}
+
+test "only the angle decides whether the list and the picture warn" (family: Family)
+    with scenarios {
+  given = family.setup()
+  _ = Plan(given) catch _ { return }
+  with_tool(() => check_warnings(given, given.angle > 30))
+}
+
 test "the saved animation swings the very lengths that were printed" (family: Family)
     with scenarios {
   given = family.setup()

@@ -10,13 +10,10 @@ import subprocess
 import sys
 import time
 
-from screen import HEIGHT, WIDTH, Screen
+from screen import Screen
 
 GARDEN = "--frame 600 --angle 25 --cycle 40s 32 30 35 28 31 33 29 34 30 27 32 31"
 CROWD = "--frame 2000 --angle 90 --cycle 90s" + " 30" * 30
-
-# Every row of pixels but the first, which has the stamp.
-ROWS = range(1, HEIGHT)
 
 # Paints each frame's time, in microseconds, as the colors of the first two pixels. It also holds
 # each frame up, as a slow machine would, which pulls a browser's clocks further apart.
@@ -25,8 +22,8 @@ const svg = document.documentElement, [clock] = document.getAnimations();
 const dots = [0, 1].map(() => svg.appendChild(document.createElementNS(svg.namespaceURI, "rect")));
 await new Promise(stamped => requestAnimationFrame(function stamp() {
   const digits = Math.round(clock.currentTime * 1000).toString(16).padStart(12, "0");
-  dots.forEach((dot, at) => dot.style = `x: ${at}px; width: 1px; height: 1px;
-    fill: #${digits.substr(6 * at, 6)}`);
+  dots.forEach((dot, at) => dot.style = `x: ${at}px; y: ${svg.viewBox.baseVal.y}px;
+    width: 1px; height: 1px; fill: #${digits.substr(6 * at, 6)}`);
   for (const start = Date.now(); Date.now() < start + 50;);
   if (clock.playState == "running") requestAnimationFrame(stamp);
   stamped();
@@ -81,9 +78,11 @@ def check_rings_show_no_drift_when_there_is_none(screen):
 def check_looks_as_when_paused(screen, playing, ms):
     screen.run(PAUSE % ms)
     paused = screen.pixels()
+    width, height = screen.size
+    rows = range(1, height)  # The first has the stamp.
 
     # A page reads its clock to only 0.1 ms, so an edge may be shaded a little differently.
-    wrong = [(x, y) for y in ROWS if playing[y] != paused[y] for x in range(WIDTH)
+    wrong = [(x, y) for y in rows if playing[y] != paused[y] for x in range(width)
              if max(abs(a - b) for a, b in zip(playing[y][x], paused[y][x])) > 128]
     assert not wrong, f"at {ms:.1f} ms, {len(wrong)} pixels are wrong, such as {wrong[0]}"
 

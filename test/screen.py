@@ -8,8 +8,7 @@ import subprocess
 import threading
 import time
 import zlib
-
-WIDTH, HEIGHT = 1000, 812
+from xml.etree import ElementTree
 
 
 class Screen:
@@ -23,8 +22,6 @@ class Screen:
         page = self.call("Target.createTarget", url="about:blank")
         self.session = self.call("Target.attachToTarget", flatten=True, **page)
         self.call("Page.enable")
-        self.call("Emulation.setDeviceMetricsOverride",
-                  width=WIDTH, height=HEIGHT, deviceScaleFactor=1, mobile=False)
         return self
 
     def __exit__(self, *_):
@@ -47,11 +44,21 @@ class Screen:
         assert "result" in answer and "exceptionDetails" not in answer["result"], answer
         return answer["result"]
 
+    def fit(self, svg):
+        """Sizes the window so that each of this picture's units is a pixel."""
+        _, _, width, height = map(int, ElementTree.fromstring(svg).get("viewBox").split())
+        self.size = width, height
+        self.call("Emulation.setDeviceMetricsOverride",
+                  width=width, height=height, deviceScaleFactor=1, mobile=False)
+
     def open(self, path):
+        with open(path, "rb") as svg:
+            self.fit(svg.read())
         self.visit("file://" + os.path.abspath(path))
 
     def open_slowly(self, pieces):
         """Opens an SVG that arrives in these pieces, with time to paint after each."""
+        self.fit(b"".join(pieces))
         with socket.create_server(("127.0.0.1", 0)) as server:
             threading.Thread(target=send_slowly, args=(server, pieces), daemon=True).start()
             self.visit("http://%s:%d/" % server.getsockname())
@@ -68,7 +75,7 @@ class Screen:
 
     def pixels(self):
         """What's on the screen now, as rows of (red, green, blue)."""
-        return read_png(base64.b64decode(self.call("Page.captureScreenshot")["data"]))
+        return read_png(base64.b64decode(self.call("Page.captureScreenshot")["data"]), *self.size)
 
 
 def send_slowly(server, pieces):
@@ -81,8 +88,8 @@ def send_slowly(server, pieces):
             time.sleep(0.2)
 
 
-def read_png(png):
-    assert struct.unpack(">IIBB", png[16:26]) == (WIDTH, HEIGHT, 8, 2), "it isn't 8-bit RGB"
+def read_png(png, width, height):
+    assert struct.unpack(">IIBB", png[16:26]) == (width, height, 8, 2), "it isn't 8-bit RGB"
     packed, at = b"", 8
     while at < len(png):
         size, name = struct.unpack(">I4s", png[at:at + 8])
@@ -91,8 +98,8 @@ def read_png(png):
         at += size + 12
 
     # Each row is given a black pixel on its left, for its first one to be predicted from.
-    data, stride = zlib.decompress(packed), 1 + 3 * WIDTH
-    rows, above = [], bytes(3 + 3 * WIDTH)
+    data, stride = zlib.decompress(packed), 1 + 3 * width
+    rows, above = [], bytes(3 + 3 * width)
     for start in range(0, len(data), stride):
         method, row = data[start], bytearray(3) + data[start + 1:start + stride]
         for i in range(3, len(row)):

@@ -3,6 +3,7 @@
 // It moves by CSS and not by SMIL, whose durations some browsers round to a millisecond. Over a
 // cycle, that error would be as large as the ruler's.
 import markup
+import ../air
 import ../motion { Strings }
 import ../plan { Plan }
 import ./end_view
@@ -15,14 +16,22 @@ const look: Html = embed "look.html"
 // would otherwise let each conker go as soon as it had read it.
 const let_go: Html = embed "let_go.html"
 
+const banner_height = 68
+
 pub fn svg(plan: Plan) -> Text {
+  var warning: Html = "", top = 0
+  if air.warning(plan.setup.angle) is some((problem, advice)) {
+    warning = banner(problem, advice)
+    top = -banner_height
+  }
+
   page: Html = """
-    <svg xmlns="http://www.w3.org/2000/svg" viewBox="0 0 1000 812">
+    <svg xmlns="http://www.w3.org/2000/svg" viewBox="0 {top} 1000 {812 - top}">
     <title>Conkers in a pendulum wave</title>
     {look}
     {end_view.animation(plan)}
     {top_view.animations(plan)}
-    <rect width="100%" height="100%" fill="#f6ecd9"/>
+    <rect width="100%" height="100%" fill="#f6ecd9"/>{warning}
     <text class="title" x="500" y="42">Conkers in a pendulum wave</text>
     <text x="500" y="66">{plan.setup.summary()}</text>
     <g id="ideal" transform="translate(255 84)">{panel(plan, :ideal)}</g>
@@ -34,6 +43,17 @@ pub fn svg(plan: Plan) -> Text {
     """
 
   page.xml()
+}
+
+// The picture grows upward to hold this. Below the title, a big conker could swing into it.
+fn banner(problem: Str, advice: Str) -> Html {
+  """
+    <g id="warning" transform="translate(0 {-banner_height})">
+    <rect width="1000" height="{banner_height}" fill="#a82e1f"/>
+    <text x="500" y="28" style="font-size: 19px; fill: #fff">{problem}</text>
+    <text x="500" y="53" style="font-size: 19px; fill: #fff">{advice}</text>
+    </g>
+    """
 }
 
 // A panel's origin is the middle of its top edge.
