@@ -7,6 +7,15 @@ import ./setup { exact_text }
 import ./timetable { InStep }
 
 pub fn text(plan: Plan) -> Text {
+  claim if air.warning(plan.setup.angle) is some((problem, advice)) {
+    result.ends_with("\n{problem}\n{advice}\n")
+  }
+
+  // This is the clearance that every conker in a Plan is proved to keep.
+  claim result.contains(
+    "Every conker hangs at least {exact_text(plan.setup.clearance)} mm above the ground.\n"
+  )
+
   list = ["{plan.setup.summary()}.\n", cutting_list(plan), what_to_watch(plan)].join("\n")
   (problem, advice) = air.warning(plan.setup.angle) else return list
   "{list}\n{problem}\n{advice}\n"
