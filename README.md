@@ -26,12 +26,20 @@ cutting buys. [test/golden/garden.txt](test/golden/garden.txt) is the list for t
 It exits with 1 if the row can't be hung, 2 for a wrong argument, and 3 if it can't write its output.
 The physics has no air, and weightless strings. [NOTES.md](NOTES.md) has the other choices.
 
+## Wide releases
+The verdicts "clear", "ragged" and "lost" count only the rounding of the strings. Air shrinks wide
+swings, so real patterns may be more ragged than that. When the angle is above 30°, the list and the
+picture both warn of it, and the command still exits with 0. That limit is a rule of thumb, from a
+rough simulation with assumed weights.
+
 ## What's proved
-These hold for every row that is planned. The proofs stop at the numbers that are handed to the list
+These hold for every row that is planned. Most proofs stop at the numbers that are handed to the list
 and the picture. Printing and drawing those is only tested.
 - The row has all of your conkers, in order, and each is given exactly one more swing than the last.
 - Every string, ideal or rounded, fits the frame with its conker and the clearance. That is checked
   for each string as the row is chosen, and the search is proved to end on a row that isn't too long.
+- The list has a line that gives that same clearance. How its digits are written is only tested.
+- A warning is called for above 30°, and at no other angle, and the list then ends with it.
 - Every length to cut is a mark on the ruler, within half a step of the ideal length. A tie goes to
   the longer mark.
 - An ideal conker's period is the cycle over its swings, and its length is the one that the physics
@@ -57,6 +65,8 @@ fractions. They have up to 20 conkers, on a frame of up to about 3 m.
   against the setup and the other columns. They also try a row of each size from 2 to 61.
 - The SVG. Tests read back that both panels swing the printed lengths, that each conker is on the end
   of its string and each ring on its ideal conker, and that the timeline matches the timetable.
+- The warning's words, that the picture shows them above 30°, and that neither it nor the list does
+  otherwise. A script checks on two rows in Chromium that they're whole and cover nothing.
 - The animation as it plays. A script steps one row through its patterns in Chromium, and checks where
   each conker, string and ring is laid out, and where the timeline points. Another checks on a few rows
   that everything starts together, even if the file arrives slowly, and that a frame caught in play
