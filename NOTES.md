@@ -1,7 +1,9 @@
 # Notes
 
 ## Open questions about the spec
-None.
+- With `--timed`, which lengths are "allowed"? We take any that `--tied` would: above 0 and at most
+  1e12 mm. So a timing that puts a conker too low, or even under the ground, is called `too low` and
+  retied, and isn't refused.
 
 ## Rules that always hold
 1. With ideal strings, each conker makes exactly one more swing per cycle than the one before it.
@@ -13,6 +15,12 @@ None.
    those groups.
 6. The rounded animation swings precisely the lengths on the cutting list.
 7. The list and the picture both warn when the release is above 30°, and neither does otherwise.
+8. Retied as told, no conker hangs nearer the ground than the list says.
+9. Unless a string is too low, retying never widens the spread, and a row that's in tune is left alone.
+10. When the list says that the row is then in tune, the retied reunion is clear and no retied pattern
+    is lost.
+11. "As hung" and "Retied" swing precisely the printed lengths.
+12. `--tied` and `--timed` only add to the list and the picture. They change no swing count or cut.
 
 ## Other rules
 - The frame's height is the drop from the bar to the ground. The clearance is the gap under a conker,
@@ -34,8 +42,24 @@ None.
   under 3/4, and otherwise lost. For a line or a snake, that gap is half a swing.
 - The animation runs in real time, and the row is let go just once. So the rounded row drifts further
   with each cycle, as a real one would. The cutting list's predictions are for the first cycle.
-- The picture holds both rows at the release until the whole file has arrived.
+- The picture holds every row at the release until the whole file has arrived.
 - The cutting list is printed only once its animation has been saved. If both would go to one file,
   neither is written, and the command exits with 3.
 - Lengths have up to 6 decimal places, and angles 3. To keep the arithmetic sound, a length above
   1e12 mm is refused, and so is a cycle in which the first conker would make over 1e12 swings.
+- A row's spread is its greatest drift less its least, unrounded, and a whole swing counts in full. It's
+  in tune when that's under 1/8. A verdict ignores whole swings, so a row that's out of tune can still
+  have a clear reunion.
+- A choice keeps any set of the strings as hung, but none that's too low. Its aim is midway between the
+  least and greatest drift that it keeps, or 0 if it keeps none. Every other string moves by whole ruler
+  steps, perhaps none, to the length whose drift is nearest the aim, of those that are above 0 and keep
+  the clearance. A tie goes to the shorter.
+- Of the choices that end in tune or, if none does, with the smallest spread, we take the one that moves
+  the fewest strings, then the one whose aim is nearest 0, then the lower aim.
+- A timing has up to 3 decimal places. It gives a length to the nearest 0.01 mm, and the drift is that
+  length's. If it gives no allowed length, the command exits with 1, and names the first such conker.
+- A mistake in `--tied` or `--timed` exits with 2, even if the row couldn't be hung either.
+- WHAT TO RETIE comes after the timetable's notes, and before any warning.
+- "As hung" and "Retied" are below the timeline, and share a scale. A string that's too low doesn't count
+  toward it. From the end, it's cut off at the edge of the view, and from above, its conker swings no
+  further than the view allows.
