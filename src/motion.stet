@@ -1,4 +1,4 @@
-// How the row moves, on ideal strings and on those from the cutting list.
+// How the row moves, on ideal strings, on those from the cutting list, and on any others.
 import ./pendulum
 import ./plan { Conker, Plan, is_string_for }
 import ./setup { Length }
@@ -33,32 +33,37 @@ pub fn swinger(plan: Plan, conker: Conker, strings: Strings) -> Swinger {
       )
   }
 
-  diameter = conker.diameter
   match strings {
     :ideal => Swinger {
       string: conker.ideal,
-      diameter,
+      diameter: conker.diameter,
       period: plan.setup.cycle.float_seconds() / F64(conker.swings),
     }
-    :rounded => Swinger {
-      string: conker.cut,
-      diameter,
-      period: pendulum.period(F64(conker.cut), F64(diameter), plan.setup.radians()),
-    }
+    :rounded => tied(plan, conker, conker.cut)
   }
 }
 
-// The swings that rounding gains in one cycle. It's negative if the string was rounded up.
-pub fn drift(plan: Plan, conker: Conker) -> F64 {
-  proved require plan.conkers.has(conker)
-
-  plan.setup.cycle.float_seconds() / swinger(plan, conker, :rounded).period - F64(conker.swings)
+// A conker on a string of any length, which sets its timing.
+pub fn tied(plan: Plan, conker: Conker, string: Length) -> Swinger {
+  period = pendulum.period(F64(string), F64(conker.diameter), plan.setup.radians())
+  Swinger { string, diameter: conker.diameter, period }
 }
 
-// How far rounding has pulled the conkers out of the event's pattern, as a part of one swing.
+// The swings that a conker gains in one cycle on this string. It's negative if the string is long.
+pub fn drift(plan: Plan, conker: Conker, string: Length) -> F64 {
+  plan.setup.cycle.float_seconds() / tied(plan, conker, string).period - F64(conker.swings)
+}
+
+pub fn drifts(plan: Plan, lengths: [Length]) -> List<F64> {
+  require lengths.size == plan.conkers.size
+
+  List.filled_by(lengths.size, at => drift(plan, plan.conkers[at], lengths[at]))
+}
+
+// How far these lengths pull the conkers out of the event's pattern, as a part of one swing.
 // A drift that they all share only makes the pattern a little early or late, so it doesn't count.
-pub fn scatter(plan: Plan, event: Event) -> F64 {
-  shortest_arc(plan.conkers.map(conker => drift(plan, conker) * event.at.value()))
+pub fn scatter(plan: Plan, lengths: [Length], event: Event) -> F64 {
+  shortest_arc(drifts(plan, lengths).map(gained => gained * event.at.value()))
 }
 
 // The shortest arc that holds all of these points on a circle. Both are measured in whole turns.

@@ -14,8 +14,8 @@ test "by Newton's law, a rounded conker's period is that of the length to cut" (
 test "a string that's cut long falls behind, and one that's cut short gains" (family: Family) {
   plan = Plan(family.setup()) catch _ { return }
   for conker in plan.conkers {
-    if conker.cut > conker.ideal { expect drift(plan, conker) < 0.0 }
-    if conker.cut < conker.ideal { expect drift(plan, conker) > 0.0 }
+    if conker.cut > conker.ideal { expect drift(plan, conker, conker.cut) < 0.0 }
+    if conker.cut < conker.ideal { expect drift(plan, conker, conker.cut) > 0.0 }
   }
 }
 
@@ -39,7 +39,7 @@ test verdict {
 
 fn verdicts(given: Setup) -> List<Verdict> {
   plan = Plan(given) catch _ { panic("the test's row can be hung") }
-  timetable.events(plan).map(event => verdict(event.pattern, scatter(plan, event)))
+  timetable.events(plan).map(event => verdict(event.pattern, scatter(plan, plan.cuts(), event)))
 }
 
 test "a fine ruler keeps every pattern, and a coarse one loses the reunion" {
@@ -50,4 +50,14 @@ test "a fine ruler keeps every pattern, and a coarse one loses the reunion" {
 test "two strings that round to the same length never split, but do line up" {
   twins = Setup { ..garden(), diameters: [30, 30], ruler: 250 }
   expect verdicts(twins) == [:clear, :lost, :clear]
+}
+
+test "a string of any length has its own drift, and a whole swing gained scatters no reunion" {
+  plan = Plan(Setup { ..garden(), diameters: [30, 30] })
+  [first, second] = plan.conkers else panic("the row has two conkers")
+  lengths = [second.ideal, second.ideal]
+  expect drift(plan, first, second.ideal).is_near(1.0, 1e-6)
+  expect drifts(plan, lengths)[1].is_near(0.0, 1e-6)
+  expect timetable.events(plan).map(event => scatter(plan, lengths, event).round_to(6))
+    == [0.0, 0.5, 0.0]
 }

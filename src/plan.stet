@@ -69,6 +69,8 @@ pub fn Plan.new(take setup: Setup) -> Plan {
   Plan { setup, conkers }
 }
 
+pub fn Plan.cuts(self) -> List<Length> { @conkers.map(conker => conker.cut) }
+
 // The fewest swings for the first conker that leave no string too long. More swings only shorten
 // the strings, so this can bisect.
 fn fewest_swings(setup: Setup) -> Int {

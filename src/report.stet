@@ -30,7 +30,7 @@ fn cutting_list(plan: Plan) -> Text {
       "{conker.swings}",
       F64(conker.ideal).to_fixed(3),
       exact_text(conker.cut),
-      signed(motion.drift(plan, conker)),
+      signed(motion.drift(plan, conker, conker.cut)),
     ])
   }
 
@@ -55,7 +55,7 @@ test signed {
 fn what_to_watch(plan: Plan) -> Text {
   var rows: List<List<Text>> = [["Cycle", "Seconds", "Pattern", "As cut", "Scatter", "In step"]]
   for event in timetable.events(plan) {
-    scatter = motion.scatter(plan, event)
+    scatter = motion.scatter(plan, plan.cuts(), event)
     rows.push([
       event.at.label(),
       event.seconds(plan).to_fixed(2),

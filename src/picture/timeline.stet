@@ -35,7 +35,7 @@ fn card(plan: Plan, event: Event, middle: F64) -> Html {
   cycle = plan.setup.cycle.float_seconds()
   seconds = event.seconds(plan)
   on_track = (width * event.at.value()).round_to(3)
-  verdict = motion.verdict(event.pattern, motion.scatter(plan, event))
+  verdict = motion.verdict(event.pattern, motion.scatter(plan, plan.cuts(), event))
   """
     <path class="string" d="M {on_track} -5 V 6 L {middle} 26"/>
     <g transform="translate({middle} 26)">
