@@ -123,7 +123,7 @@ fn hang(setup: Setup, diameter: Length, swings: Int) -> Hanging {
   :fits(Conker { diameter, swings, ideal, cut })
 }
 
-fn room_for_string(setup: Setup, diameter: Length) -> Mm {
+pub fn room_for_string(setup: Setup, diameter: Length) -> Mm {
   setup.frame - setup.clearance - diameter
 }
 

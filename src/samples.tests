@@ -1,4 +1,5 @@
 // Setups for the tests to share.
+import ./plan { Plan }
 import ./setup { Degrees, Length, Mm, Setup }
 
 pub fn garden() -> Setup {
@@ -56,4 +57,31 @@ pub fn Family.setup(self) -> Setup {
     cycle: @seconds.0 * 1s + @seconds.1 * 1us,
     ruler: @ruler.step,
   }
+}
+
+type Slip = Int where -12 <= it <= 12
+type AnyLength = Int where 0 <= it <= 5000
+
+// How a string might be tied. A slip is in steps of the ruler, or in half millimetres.
+pub type Knot =
+  | off_by_steps(Slip)
+  | slipped(Slip, Millionths)
+  | as_the_next
+  | anywhere(AnyLength, Millionths)
+
+// A row's knots repeat if there are fewer of them than conkers.
+pub type Knots = List<Knot> where 1 <= it.size <= 20
+
+pub fn hang(plan: Plan, knots: Knots) -> List<Length> {
+  cuts = plan.cuts()
+  List.filled_by(cuts.size, at => {
+    length = match knots[at % knots.size] {
+      :off_by_steps(steps) => cuts[at] + plan.setup.ruler * steps
+      :slipped(halves, fraction) => cuts[at] + Mm(0.5) * halves + Mm.units(fraction)
+      :as_the_next => cuts[(at + 1) % cuts.size]
+      :anywhere(whole, fraction) => millimetres(whole, fraction)
+    }
+
+    Length.of(length) else Length(0.000001)
+  })
 }

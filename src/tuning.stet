@@ -1,0 +1,123 @@
+// Chooses which strings of a row to retie, and by how much.
+import ./motion
+import ./pendulum
+import ./plan { Conker, Plan, room_for_string }
+import ./setup { Length, Mm }
+
+// Each conker's length as it's hung now, and once it has been retied as told.
+pub type Tuning {
+  pub readonly plan: Plan,
+  pub readonly hung: List<Length>,
+  pub readonly retied: List<Length>,
+}
+
+pub fn Tuning.new(take plan: Plan, take hung: List<Length>) -> Tuning {
+  require hung.size == plan.conkers.size
+
+  var best = choose(plan, hung, List.filled(hung.size, true))
+
+  // Only the ends of what's kept set the aim. Moving a string between them can't narrow the spread,
+  // so it's enough to try each range of drifts, and then to keep nothing.
+  drifts = motion.drifts(plan, hung)
+  for least in drifts {
+    for greatest in drifts {
+      if greatest < least { continue }
+      other = choose(plan, hung, drifts.map(drift => least <= drift <= greatest))
+      if other.is_better_than(best) { best = other }
+    }
+  }
+
+  afresh = choose(plan, hung, List.filled(hung.size, false))
+  if afresh.is_better_than(best) { best = afresh }
+  Tuning { plan, hung, retied: best.lengths }
+}
+
+// The greatest drift less the least. Unlike in a scatter, a whole swing counts.
+pub fn spread(plan: Plan, lengths: [Length]) -> F64 {
+  (least, greatest) = ends(motion.drifts(plan, lengths)) else panic("a row has conkers")
+  greatest - least
+}
+
+fn ends(drifts: [F64]) -> (F64, F64)? { (try drifts.min(), try drifts.max()) }
+
+pub fn is_in_tune(row_spread: F64) -> Bool { row_spread < 0.125 }
+
+pub fn is_too_low(plan: Plan, conker: Conker, string: Length) -> Bool {
+  string > room_for_string(plan.setup, conker.diameter)
+}
+
+pub fn count_moves(hung: [Length], retied: [Length]) -> Int {
+  var moves = 0
+  for at, length in hung {
+    if retied[at] != length { moves += 1 }
+  }
+
+  moves
+}
+
+// How a choice ends.
+data Choice { lengths: List<Length>, spread: F64, moves: Int, aim: F64 }
+
+// Keeps the strings that are picked, unless they're too low, and moves the others toward them.
+fn choose(plan: Plan, hung: [Length], is_picked: [Bool]) -> Choice {
+  is_kept = List.filled_by(
+    hung.size,
+    at => is_picked[at] and not is_too_low(plan, plan.conkers[at], hung[at]),
+  )
+
+  aim = aim_of(plan, hung, is_kept)
+  lengths = List.filled_by(hung.size, at => if is_kept[at] {
+    hung[at]
+  } else {
+    nearest_length(plan, plan.conkers[at], hung[at], aim)
+  })
+
+  Choice { spread: spread(plan, lengths), moves: count_moves(hung, lengths), aim, lengths }
+}
+
+fn aim_of(plan: Plan, hung: [Length], is_kept: [Bool]) -> F64 {
+  var kept = List<F64>()
+  for at, conker in plan.conkers {
+    if is_kept[at] { kept.push(motion.drift(plan, conker, hung[at])) }
+  }
+
+  (least, greatest) = ends(kept) else return 0.0
+  (least + greatest) / 2.0
+}
+
+fn Choice.is_better_than(self, other: Choice) -> Bool {
+  are_both_in_tune = is_in_tune(@spread) and is_in_tune(other.spread)
+  if not are_both_in_tune and @spread != other.spread { return @spread < other.spread }
+  if @moves != other.moves { return @moves < other.moves }
+  (@aim.abs(), @aim) < (other.aim.abs(), other.aim)
+}
+
+// Of the lengths that fit and are whole ruler steps from `hung`, the one whose drift is nearest the
+// aim. A tie goes to the shorter.
+fn nearest_length(plan: Plan, conker: Conker, hung: Length, aim: F64) -> Length {
+  ruler = plan.setup.ruler
+
+  // This always fits, since it's at most one step, and the length to cut is at least one.
+  shortest = if hung % ruler == 0 { ruler } else { hung % ruler }
+  most_steps = (room_for_string(plan.setup, conker.diameter) - shortest).units / ruler.units
+
+  // Drift falls as a string gets longer, so the answer is next to the length that hits the aim.
+  exact_steps = (string_for_drift(plan, conker, aim) - F64(shortest)) / F64(ruler)
+  steps = exact_steps.floor().to_int_clamped(0, most_steps)
+  shorter = shortest + ruler * steps
+  if steps == most_steps { return shorter }
+
+  longer = shorter + ruler
+  longer_miss = (motion.drift(plan, conker, longer) - aim).abs()
+  shorter_miss = (motion.drift(plan, conker, shorter) - aim).abs()
+  if longer_miss < shorter_miss { longer } else { shorter }
+}
+
+// It's infinite if no string is that slow, and 0 if none is that fast.
+fn string_for_drift(plan: Plan, conker: Conker, drift: F64) -> F64 {
+  swings = F64(conker.swings) + drift
+  if swings <= 0.0 { return F64.infinity() }
+
+  seconds = plan.setup.cycle.float_seconds() / swings
+  pendulum.string_for(seconds, F64(conker.diameter), plan.setup.radians()) else 0.0
+}
