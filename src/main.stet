@@ -1,9 +1,13 @@
 import cli
 import io
+import ./measures { Tied }
 import ./picture/picture
 import ./plan { Plan, Refusal }
 import ./report
 import ./setup { Cycle, Diameters, Gap, Length, Release, Setup }
+import ./tuning { Tuning }
+
+const most_to_tune = 100
 
 // Plans a pendulum wave of conkers. Saves an animation of it, and prints the cutting list.
 data Options {
@@ -14,7 +18,11 @@ data Options {
   ruler: Length,         // the smallest step that you can measure
   clearance: Gap?,       // the gap to keep between a conker and the ground (10 by default)
   svg: cli.File?,        // where to save the animation (conkers.svg by default)
+  tied: Tied?,           // each string's length as hung, to be told which ones to retie
 }
+  where tied is not some(given) or given.lengths.size == diameters.size,
+    "--tied needs one length for each conker",
+    tied is none or diameters.size <= most_to_tune, "--tied takes at most 100 conkers"
 
 Options is cli.Cli {
   diameters as "DIAMETER",
@@ -22,7 +30,8 @@ Options is cli.Cli {
   angle as "--angle DEGREES",
   cycle as "--cycle TIME",
   ruler as "--ruler MM",
-  clearance as "--clearance MM"
+  clearance as "--clearance MM",
+  tied as "--tied MM,MM,..."
 }
 
 fn Options.setup(self) -> Setup {
@@ -53,7 +62,7 @@ fn is_printing_to(path: Path) -> Bool {
 fn main() -> u8 {
   // A list is only printed once the animation of that very plan has been saved.
   claim before io.write_stdout(printed) {
-    any report.text(listed) returned list {
+    any report.text(listed, _) returned list {
       printed == list.bytes and any picture.svg(drawn) returned svg {
         drawn == listed and io.save(_, svg.bytes) returned _
       }
@@ -67,6 +76,7 @@ fn main() -> u8 {
 
   options = cli.read<Options>("conkers") catch e { return cli.report(e) }
   planned = Plan(options.setup()) catch e { return io.report(1, "conkers: {advice(e)}") }
+  tuned = options.tied.map(tied => Tuning(planned, tied.lengths))
 
   path: Path = options.svg?.path() else "conkers.svg"
 
@@ -84,7 +94,7 @@ fn main() -> u8 {
     return io.report(3, "conkers: can't save the animation: {e}")
   }
 
-  io.write_stdout(report.text(planned)) catch e {
+  io.write_stdout(report.text(planned, tuned)) catch e {
     return io.report(3, "conkers: the cutting list is incomplete: {e}")
   }
 

@@ -236,3 +236,60 @@ test "the saved animation swings the very lengths that were printed" (family: Fa
     }
   })
 }
+
+const retie_reports = embed "../test/golden/retie/"
+const four = "--frame 600 --angle 30 --cycle 30s --ruler 1 32 30 35 28"
+
+fn check_retie_report(name: Str, arguments: Str) {
+  (_, expected) = retie_reports.first_where(((file, _)) => file == "{name}.txt")
+    else panic("each case has its report")
+  with_tool(() => {
+    expect run_command(arguments) == CommandResult { stdout: expected.utf8_lossy() }
+  })
+}
+
+test "the report for a row whose lengths were measured" with scenarios {
+  (name, options, lengths) = each(
+    ("garden", "{garden}", "553,510,474,441,407,384,357,336.5,314,297,275,263"),
+    ("in_tune", "{four}", "533,483,436,402"),
+    ("too_low", "{four} --angle 35 --ruler 2 --clearance 48", "521,473,427,393"),
+    ("whole_swing", "{four}", "524,475,394,394"),
+    ("coarse_ruler", "{four} --angle 25 --cycle 40s --ruler 10", "530,480,450,410"),
+  )
+
+  check_retie_report(name, "{options} --tied {lengths}")
+}
+
+fn check_refused(arguments: Str, exit_code: u8, message: Str) {
+  with_tool(() => {
+    expect run_command(arguments) == refusal(exit_code, message)
+    expect read_file("conkers.svg") is none
+  })
+}
+
+test "a bad length exits with 2" with scenarios {
+  length = each("0", "-1", "", "x", "nan", "1.0000001", "1000000000000.000001", "1e99")
+  check_refused(
+    "{four} --tied {each("{length},475,428,394", "524,475,428,{length}")}",
+    2,
+    "--tied has to be lengths above 0 and at most 1e12 mm, with at most 6 decimal places and "
+      + "commas between them (see --help)",
+  )
+}
+
+test "a wrong count of lengths exits with 2, even if the row can't be hung" with scenarios {
+  check_refused(
+    "{four} --frame {each(600, 20)} --tied {each("524,475,428", "524,475,428,394,360")}",
+    2,
+    "--tied needs one length for each conker (see --help)",
+  )
+}
+
+fn long_row(size: Int, option: Str, measure: Str) -> Text {
+  "--frame 600 --angle 25 --cycle 200s --ruler 1{" 30".repeat(size)} "
+    + "{option} {List.filled(size, measure).join(",")}"
+}
+
+test "101 conkers are too many to tune" with scenarios {
+  check_refused(long_row(101, "--tied", "500"), 2, "--tied takes at most 100 conkers (see --help)")
+}

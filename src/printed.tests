@@ -15,6 +15,9 @@ pub data Announcement {
   in_step: Text,
 }
 
+// A row of what to retie.
+pub data Retie { number: Int, hung: Mm, hung_drift: F64, retied: Mm, drift: F64, instruction: Text }
+
 pub fn cutting_list(report: Str) -> List<Cut> {
   rows_under(report, "CUTTING LIST").map(row => {
     [position, size, swings, ideal, cut, drift] = row else panic("a cut has six cells")
@@ -50,6 +53,31 @@ pub fn announcements(report: Str) -> List<Announcement> {
     }
   })
 }
+
+pub fn reties(report: Str) -> List<Retie> {
+  rows_under(report, "WHAT TO RETIE").map(row => {
+    [position, hung, hung_drift, retied, drift, instruction] = row else panic("it has six cells")
+    Retie {
+      number: whole(position),
+      hung: length(hung),
+      hung_drift: number(hung_drift),
+      retied: length(retied),
+      drift: number(drift),
+      instruction,
+    }
+  })
+}
+
+// The spread as hung, and as retied.
+pub fn spreads(report: Str) -> (F64, F64) {
+  (_, some(rest)) = report.cut_text("The spread goes from ") else panic("the list says so")
+  (before, some(after)) =
+    rest.cut_text(" of a swing.\n").0.cut_text(" to ") else panic("it has two")
+  (number(before), number(after))
+}
+
+// For each pattern, its fraction, its name, and its verdicts as hung and as retied.
+pub fn retied_verdicts(report: Str) -> List<List<Text>> { rows_under(report, "in tune.\n") }
 
 // A table's cells, without its column names. Cells are two spaces or more apart.
 fn rows_under(report: Str, heading: Str) -> List<List<Text>> {

@@ -5,8 +5,9 @@ import ./motion
 import ./plan { Plan }
 import ./setup { exact_text }
 import ./timetable { InStep }
+import ./tuning { Tuning, count_moves, is_in_tune, spread }
 
-pub fn text(plan: Plan) -> Text {
+pub fn text(plan: Plan, tuned: Tuning? = none) -> Text {
   claim if air.warning(plan.setup.angle) is some((problem, advice)) {
     result.ends_with("\n{problem}\n{advice}\n")
   }
@@ -16,7 +17,8 @@ pub fn text(plan: Plan) -> Text {
     "Every conker hangs at least {exact_text(plan.setup.clearance)} mm above the ground.\n"
   )
 
-  list = ["{plan.setup.summary()}.\n", cutting_list(plan), what_to_watch(plan)].join("\n")
+  var list = ["{plan.setup.summary()}.\n", cutting_list(plan), what_to_watch(plan)].join("\n")
+  if tuned is some(found) { list.add("\n{what_to_retie(found)}") }
   (problem, advice) = air.warning(plan.setup.angle) else return list
   "{list}\n{problem}\n{advice}\n"
 }
@@ -82,3 +84,46 @@ fn in_step_text(in_step: InStep) -> Text {
 }
 
 expect in_step_text(:groups([[0, 3, 6], [1, 4], [2, 5]])) == "1 4 7 | 2 5 | 3 6"
+
+fn what_to_retie(tuned: Tuning) -> Text {
+  "WHAT TO RETIE\n{instructions(tuned)}\n{outcome(tuned)}\n{verdicts(tuned)}"
+}
+
+fn instructions(tuned: Tuning) -> Text {
+  var rows: List<List<Text>> = [["Conker", "Hung mm", "Drift", "Retied mm", "Drift", "Do"]]
+  for at, conker in tuned.plan.conkers {
+    rows.push([
+      "{at + 1}",
+      exact_text(tuned.hung[at]),
+      signed(motion.drift(tuned.plan, conker, tuned.hung[at])),
+      exact_text(tuned.retied[at]),
+      signed(motion.drift(tuned.plan, conker, tuned.retied[at])),
+      tuned.instruction(at),
+    ])
+  }
+
+  unicode.format_table(rows, List.filled(5, unicode.Align.right))
+}
+
+fn outcome(tuned: Tuning) -> Text {
+  before = spread(tuned.plan, tuned.hung)
+  after = spread(tuned.plan, tuned.retied)
+  ending = if is_in_tune(after) { "is then in tune" } else { "needs a finer ruler to be in tune" }
+  "Retie {count_moves(tuned.hung, tuned.retied)} of {tuned.hung.size} strings. "
+    + "The spread goes from {before.to_fixed(3)} to {after.to_fixed(3)} of a swing.\n"
+    + "The row {ending}.\n"
+}
+
+fn verdicts(tuned: Tuning) -> Text {
+  var rows: List<List<Text>> = [["Cycle", "Pattern", "As hung", "Retied"]]
+  for event in timetable.events(tuned.plan) {
+    rows.push([
+      event.at.label(),
+      event.title(),
+      motion.verdict(event.pattern, motion.scatter(tuned.plan, tuned.hung, event)).name,
+      motion.verdict(event.pattern, motion.scatter(tuned.plan, tuned.retied, event)).name,
+    ])
+  }
+
+  unicode.format_table(rows, [:right])
+}

@@ -1,7 +1,7 @@
 // These tests judge the report by what it prints and what the family gave, and not by the plan.
 import ./newton
-import ./printed { Announcement, Cut }
-import ./samples { Family, garden }
+import ./printed { Announcement, Cut, Retie }
+import ./samples { Family, Knots, garden, hang }
 import ./setup { Length, Mm, Setup }
 
 // How far a number can move when it's printed to this many places.
@@ -15,13 +15,16 @@ fn check_cutting_list(given: Setup, cuts: [Cut]) {
     expect row.cut + row.size + given.clearance <= given.frame
     expect row.cut % given.ruler == 0
     expect F64(row.cut).is_near(row.ideal, F64(given.ruler) / 2.0 + rounding(3))
-
-    // If the drift is right, the conker reaches the bottom between these two guesses at when.
-    swings = F64(row.swings) + row.drift
-    margin = rounding(3) + 1e-6 * swings
-    expect angle_at_quarter(given, row, swings + margin) > 0.0
-    expect angle_at_quarter(given, row, swings - margin) < 0.0
+    check_drift(given, row)
   }
+}
+
+// If the drift is right, the conker reaches the bottom between these two guesses at when.
+fn check_drift(given: Setup, row: Cut) {
+  swings = F64(row.swings) + row.drift
+  margin = rounding(3) + 1e-6 * swings
+  expect angle_at_quarter(given, row, swings + margin) > 0.0
+  expect angle_at_quarter(given, row, swings - margin) < 0.0
 }
 
 fn check_clearance(given: Setup, cuts: [Cut], promised: Mm) {
@@ -113,4 +116,76 @@ test "a row of any size prints its whole timetable, with the right groups and se
   check_report(given, report)
   expect printed.announcements(report).map(event => (event.numerator, event.denominator))
     == timetable.events(plan).map(event => (event.at.numerator, event.at.denominator))
+}
+
+fn check_instruction(given: Setup, size: Mm, row: Retie) {
+  room = given.frame - given.clearance - size
+  expect 0 < row.retied <= room and (row.retied - row.hung) % given.ruler == 0
+
+  change = (row.retied - row.hung).abs().text().without_trailing_zeros()
+  verb = if row.retied < row.hung { "shorten" } else { "lengthen" }
+  action = if row.retied == row.hung { "leave" } else { "{verb} by {change} mm" }
+  expect row.instruction == if row.hung > room { "{action}, too low" } else { action }
+}
+
+// Checks what's said of the row as hung, or as retied, with its lengths in place of the cuts.
+fn check_row(given: Setup, report: Str, cuts: [Cut], row_spread: F64, verdict_column: Int) {
+  for row in cuts { check_drift(given, row) }
+  in_order = cuts.sorted_by(row => row.drift)
+  expect row_spread.is_near(in_order[cuts.size - 1].drift - in_order[0].drift, 3.0 * rounding(3))
+
+  judged = printed.retied_verdicts(report)
+  announced = printed.announcements(report)
+  expect judged.size == announced.size
+  for at, event in announced {
+    expect judged[at][0] == "{event.numerator}/{event.denominator}".trim_suffix("/1")
+    expect judged[at][1] == event.pattern
+
+    scatter = scatter_at(F64(event.numerator) / F64(event.denominator), cuts)
+    gap = if event.pattern.ends_with("groups") { 1.0 / F64(event.denominator) } else { 0.5 }
+    expect [-2.0, 2.0].any(
+      errors => judged[at][verdict_column] == judge((scatter + errors * rounding(3)) / gap)
+    )
+  }
+}
+
+test "what to retie follows from the lengths as hung" (family: Family, knots: Knots) {
+  given = family.setup()
+  plan = Plan(given) catch _ { return }
+  hung = hang(plan, knots)
+  report = text(plan, Tuning(plan, hung))
+  reties = printed.reties(report)
+  expect reties.map(row => (row.number, row.hung))
+    == List.filled_by(hung.size, at => (at + 1, Mm(hung[at])))
+
+  var as_hung = List<Cut>(), retied = List<Cut>()
+  for at, row in printed.cutting_list(report) {
+    check_instruction(given, row.size, reties[at])
+    as_hung.push(Cut { ..row, cut: reties[at].hung, drift: reties[at].hung_drift })
+    retied.push(Cut { ..row, cut: reties[at].retied, drift: reties[at].drift })
+  }
+
+  (before, after) = printed.spreads(report)
+  check_row(given, report, as_hung, before, 2)
+  check_row(given, report, retied, after, 3)
+
+  moves = reties.count(row => row.instruction != "leave")
+  expect report.contains("\nRetie {moves} of {hung.size} strings. ")
+  if report.contains("\nThe row is then in tune.\n") {
+    judged = printed.retied_verdicts(report).map(row => row[3])
+    expect after <= 0.125 and judged.last() == "clear" and not judged.has("lost")
+  } else {
+    expect after >= 0.125 and report.contains("\nThe row needs a finer ruler to be in tune.\n")
+  }
+}
+
+test "what to retie is added before any warning, and changes nothing else" (
+  family: Family,
+  knots: Knots,
+) {
+  plan = Plan(family.setup()) catch _ { return }
+  (start, some(rest)) = text(plan, Tuning(plan, hang(plan, knots))).cut_text("\nWHAT TO RETIE\n")
+    else panic("it has that section")
+  warning = if rest.cut_text("\nWarning").1 is some(words) { "\nWarning{words}" } else { "" }
+  expect start.ends_with("watch for a whole swing.\n") and start + warning == text(plan)
 }

@@ -2,7 +2,7 @@
 import ./motion
 import ./pendulum
 import ./plan { Conker, Plan, room_for_string }
-import ./setup { Length, Mm }
+import ./setup { Length, exact_text }
 
 // Each conker's length as it's hung now, and once it has been retied as told.
 pub type Tuning {
@@ -32,6 +32,16 @@ pub fn Tuning.new(take plan: Plan, take hung: List<Length>) -> Tuning {
   Tuning { plan, hung, retied: best.lengths }
 }
 
+// What to do to one conker's string, in the words of the list and the picture.
+pub fn Tuning.instruction(self, at: Int) -> Text {
+  (now, wanted) = (@hung[at], @retied[at])
+  if wanted == now { return "leave" }
+  if wanted > now { return "lengthen by {exact_text(wanted - now)} mm" }
+
+  reason = if is_too_low(@plan, @plan.conkers[at], now) { ", too low" } else { "" }
+  "shorten by {exact_text(now - wanted)} mm{reason}"
+}
+
 // The greatest drift less the least. Unlike in a scatter, a whole swing counts.
 pub fn spread(plan: Plan, lengths: [Length]) -> F64 {
   (least, greatest) = ends(motion.drifts(plan, lengths)) else panic("a row has conkers")
@@ -42,7 +52,7 @@ fn ends(drifts: [F64]) -> (F64, F64)? { (try drifts.min(), try drifts.max()) }
 
 pub fn is_in_tune(row_spread: F64) -> Bool { row_spread < 0.125 }
 
-pub fn is_too_low(plan: Plan, conker: Conker, string: Length) -> Bool {
+fn is_too_low(plan: Plan, conker: Conker, string: Length) -> Bool {
   string > room_for_string(plan.setup, conker.diameter)
 }
 

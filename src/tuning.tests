@@ -1,5 +1,5 @@
 import ./samples { Family, Knots, garden, hang }
-import ./setup { Setup }
+import ./setup { Mm, Setup }
 import ./timetable
 
 // A slow model, from the rule's own words. It tries every set of strings to keep, and every length
