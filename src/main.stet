@@ -1,13 +1,11 @@
 import cli
 import io
-import ./measures { Tied }
+import ./measures { Tied, Timed }
 import ./picture/picture
 import ./plan { Plan, Refusal }
 import ./report
 import ./setup { Cycle, Diameters, Gap, Length, Release, Setup }
 import ./tuning { Tuning }
-
-const most_to_tune = 100
 
 // Plans a pendulum wave of conkers. Saves an animation of it, and prints the cutting list.
 data Options {
@@ -19,10 +17,13 @@ data Options {
   clearance: Gap?,       // the gap to keep between a conker and the ground (10 by default)
   svg: cli.File?,        // where to save the animation (conkers.svg by default)
   tied: Tied?,           // each string's length as hung, to be told which ones to retie
+  timed: Timed?,         // or else the seconds that each conker took for its listed swings
 }
-  where tied is not some(given) or given.lengths.size == diameters.size,
-    "--tied needs one length for each conker",
-    tied is none or diameters.size <= most_to_tune, "--tied takes at most 100 conkers"
+  where tied is none or timed is none, "--tied and --timed can't be used together",
+    tied is none or diameters.size <= 100, "--tied takes at most 100 conkers",
+    timed is none or diameters.size <= 100, "--timed takes at most 100 conkers",
+    tied is none or tied?.lengths.size == diameters.size, "--tied needs one length per conker",
+    timed is none or timed?.timings.size == diameters.size, "--timed needs one time per conker"
 
 Options is cli.Cli {
   diameters as "DIAMETER",
@@ -31,7 +32,8 @@ Options is cli.Cli {
   cycle as "--cycle TIME",
   ruler as "--ruler MM",
   clearance as "--clearance MM",
-  tied as "--tied MM,MM,..."
+  tied as "--tied MM,MM,...",
+  timed as "--timed S,S,..."
 }
 
 fn Options.setup(self) -> Setup {
@@ -43,6 +45,12 @@ fn Options.setup(self) -> Setup {
     cycle: @cycle,
     ruler: @ruler,
   }
+}
+
+// What to retie, if the row was measured.
+fn Options.tuning(self, planned: Plan) -> Tuning? {
+  if @tied is some(tied) { return Tuning(planned, tied.lengths) }
+  Tuning(planned, (try @timed).lengths(planned))
 }
 
 fn advice(refusal: Refusal) -> LogLine {
@@ -76,7 +84,12 @@ fn main() -> u8 {
 
   options = cli.read<Options>("conkers") catch e { return cli.report(e) }
   planned = Plan(options.setup()) catch e { return io.report(1, "conkers: {advice(e)}") }
-  tuned = options.tied.map(tied => Tuning(planned, tied.lengths))
+  tuned = options.tuning(planned) catch e {
+    return io.report(
+      1,
+      "conkers: no string gives conker {e.number} that time. Check that it's for all of its swings",
+    )
+  }
 
   path: Path = options.svg?.path() else "conkers.svg"
 

@@ -281,7 +281,7 @@ test "a wrong count of lengths exits with 2, even if the row can't be hung" with
   check_refused(
     "{four} --frame {each(600, 20)} --tied {each("524,475,428", "524,475,428,394,360")}",
     2,
-    "--tied needs one length for each conker (see --help)",
+    "--tied needs one length per conker (see --help)",
   )
 }
 
@@ -291,5 +291,44 @@ fn long_row(size: Int, option: Str, measure: Str) -> Text {
 }
 
 test "101 conkers are too many to tune" with scenarios {
-  check_refused(long_row(101, "--tied", "500"), 2, "--tied takes at most 100 conkers (see --help)")
+  option = each("--tied", "--timed")
+  check_refused(long_row(101, option, "200"), 2, "{option} takes at most 100 conkers (see --help)")
+}
+
+test "the report for a row that was timed" with scenarios {
+  check_retie_report("timed", "{four} --timed 30.03,29.7,30.067,30.4")
+}
+
+test "a bad time exits with 2" with scenarios {
+  check_refused(
+    "{four} --timed 30,30,30,{each("0", "-30", "", "30s", "inf", "30.0001")}",
+    2,
+    "--timed has to be seconds above 0, with at most 3 decimal places and commas between them "
+      + "(see --help)",
+  )
+}
+
+test "a wrong count of times exits with 2" with scenarios {
+  check_refused(
+    "{four} --timed {each("30,30,30", "30,30,30,30,30")}",
+    2,
+    "--timed needs one time per conker (see --help)",
+  )
+}
+
+test "lengths and times together exit with 2" with scenarios {
+  check_refused(
+    "{four} --tied 524,475,428,394 --timed 30,30,30,30",
+    2,
+    "--tied and --timed can't be used together (see --help)",
+  )
+}
+
+test "a time that no string gives exits with 1, and names the first such conker" with scenarios {
+  (times, first) = each(("30,30,1.36,30", 3), ("30,1e7,1.36,30", 2), ("0.001,30,30,1", 1))
+  check_refused(
+    "{four} --timed {times}",
+    1,
+    "no string gives conker {first} that time. Check that it's for all of its swings",
+  )
 }

@@ -1,4 +1,6 @@
 // What the family measured of the row that they hung, with one number for each conker.
+import ./pendulum
+import ./plan { Conker, Plan }
 import ./setup { Length, Mm }
 
 // The lengths as hung, as in "524,476.5,428".
@@ -16,4 +18,49 @@ pub Tied is FromText {
     for number in text.split(',') { lengths.push(try Length.of(try Mm.read(number))) }
     Tied { lengths }
   }
+}
+
+type Seconds = Decimal(3)
+pub type Timing = Seconds where it > 0
+
+// How long each conker took for its swings, as in "30.03,29.7,30.4".
+pub data Timed { timings: List<Timing> }
+
+pub Timed is Shown {
+  fn text(self) -> Text { @timings.map(timing => timing.text()).join(",") }
+}
+
+pub Timed is FromText {
+  misfit = "has to be seconds above 0, with at most 3 decimal places and commas between them"
+
+  fn read(text: Str) -> Timed? {
+    var timings = List<Timing>()
+    for number in text.split(',') { timings.push(try Timing.of(try Seconds.read(number))) }
+    Timed { timings }
+  }
+}
+
+// Conkers are numbered from 1, as on the cutting list.
+pub data NoSuchString { number: Int }
+
+// The lengths as hung.
+pub fn Timed.lengths(self, plan: Plan) -> List<Length> {
+  require @timings.size == plan.conkers.size
+
+  var lengths = List<Length>()
+  for at, conker in plan.conkers {
+    lengths.push(timed_length(plan, conker, @timings[at]) else fail NoSuchString { number: at + 1 })
+  }
+
+  lengths
+}
+
+type Hundredths = Decimal(2)
+
+// The string that makes the conker's swings in this time, to the nearest 0.01 mm.
+fn timed_length(plan: Plan, conker: Conker, timing: Timing) -> Length? {
+  period = F64(timing) / F64(conker.swings)
+  solved = try pendulum.string_for(period, F64(conker.diameter), plan.setup.radians())
+  rounded = try Hundredths.from_float(solved, :half_even)
+  Length.of(try Mm.from_decimal(rounded, :half_even))
 }
