@@ -70,9 +70,9 @@ fn is_printing_to(path: Path) -> Bool {
 fn main() -> u8 {
   // A list is only printed once the animation of that very plan has been saved.
   claim before io.write_stdout(printed) {
-    any report.text(listed, _) returned list {
-      printed == list.bytes and any picture.svg(drawn) returned svg {
-        drawn == listed and io.save(_, svg.bytes) returned _
+    any report.text(listed, told) returned list {
+      printed == list.bytes and any picture.svg(drawn, shown) returned svg {
+        drawn == listed and shown == told and io.save(_, svg.bytes) returned _
       }
     }
   }
@@ -103,7 +103,7 @@ fn main() -> u8 {
     )
   }
 
-  io.save(path, picture.svg(planned)) catch e {
+  io.save(path, picture.svg(planned, tuned)) catch e {
     return io.report(3, "conkers: can't save the animation: {e}")
   }
 

@@ -332,3 +332,13 @@ test "a time that no string gives exits with 1, and names the first such conker"
     "no string gives conker {first} that time. Check that it's for all of its swings",
   )
 }
+
+test "the saved animation shows the row that was measured" with scenarios {
+  measured = each("--tied 524.84,464.82,430.46,405.05", "--timed 30.03,29.7,30.067,30.4")
+  with_tool(() => {
+    expect run_command("{four} {measured}").exit_code == 0
+    svg = read_file("conkers.svg") else panic("a run that succeeds saves its animation")
+    expect fields(svg, `class="string" y2="`, `"`)[4..].join(" ")
+      == "524 475 428 394 524.84 464.82 430.46 405.05 524.84 475.82 430.46 395.05"
+  })
+}

@@ -52,7 +52,7 @@ fn ends(drifts: [F64]) -> (F64, F64)? { (try drifts.min(), try drifts.max()) }
 
 pub fn is_in_tune(row_spread: F64) -> Bool { row_spread < 0.125 }
 
-fn is_too_low(plan: Plan, conker: Conker, string: Length) -> Bool {
+pub fn is_too_low(plan: Plan, conker: Conker, string: Length) -> Bool {
   string > room_for_string(plan.setup, conker.diameter)
 }
 

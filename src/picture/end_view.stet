@@ -1,11 +1,12 @@
 // The row to scale, as it's seen along the bar. The origin is the bar, and inside the scaled group
 // a unit is a millimetre, so each string is drawn with the very number that's on the cutting list.
 import markup
-import ../motion { Strings, Swinger }
+import ../motion { Swinger }
 import ../pendulum
 import ../plan { Plan }
 import ../setup { exact_text }
 import ./keyframes
+import ./row { Row }
 
 // The room to draw in, in pixels.
 const half_width = 220.0
@@ -19,23 +20,20 @@ pub fn animation(plan: Plan) -> Html {
   )
 }
 
-pub fn draw(plan: Plan, strings: Strings) -> Html {
+pub fn draw(plan: Plan, shown: Row) -> Html {
   var shapes = List<Html>()
 
   // The rings go behind, so that they can't hide a small conker.
-  if strings is :rounded {
+  if shown.has_rings {
     for conker in plan.conkers {
       swinger = motion.swinger(plan, conker, :ideal)
       shapes.push(swinging(plan, swinger, ring(swinger)))
     }
   }
 
-  for conker in plan.conkers {
-    swinger = motion.swinger(plan, conker, strings)
-    shapes.push(swinging(plan, swinger, on_string(swinger)))
-  }
+  for swinger in shown.conkers { shapes.push(swinging(plan, swinger, on_string(swinger))) }
 
-  zoom = pixels_per_mm(plan)
+  zoom = pixels_per_mm(plan, shown.to_fit)
   """
     {frame(F64(plan.setup.frame) * zoom)}
     <g transform="scale({zoom})">
@@ -44,14 +42,12 @@ pub fn draw(plan: Plan, strings: Strings) -> Html {
     """
 }
 
-// Both panels have the same scale. The ground is left out if it would make the conkers tiny.
-fn pixels_per_mm(plan: Plan) -> F64 {
+// The ground is left out if it would make the conkers tiny.
+fn pixels_per_mm(plan: Plan, to_fit: [Swinger]) -> F64 {
   var lowest = 0.0, widest = 0.0
-  for conker in plan.conkers {
-    radius = F64(conker.diameter) / 2.0
-    to_center = F64(max(conker.ideal, conker.cut)) + radius
-    lowest = max(lowest, to_center + radius)
-    widest = max(widest, to_center * plan.setup.radians().sin() + radius)
+  for swinger in to_fit {
+    lowest = max(lowest, swinger.to_center() + swinger.radius())
+    widest = max(widest, swinger.to_center() * plan.setup.radians().sin() + swinger.radius())
   }
 
   min(half_width / widest, height / min(F64(plan.setup.frame), 2.0 * lowest))

@@ -1,3 +1,4 @@
+import ../motion { Strings }
 import ../newton
 import ../samples { Family }
 import ./drawn { fields, numbers, only_number }
@@ -25,11 +26,15 @@ fn ring_in(group: Str) -> Ball {
 
 fn zoom_of(view: Str) -> F64 { only_number(view, `<g transform="scale(`, ")") }
 
+fn view_of(plan: Plan, strings: Strings) -> Text {
+  draw(plan, Row.planned(plan, strings)).into_text()
+}
+
 test "from the end, each conker hangs by its top from the end of its string" (family: Family) {
   given = family.setup()
   plan = Plan(given) catch _ { return }
   for strings in Strings.all {
-    groups = groups_with(draw(plan, strings).into_text(), "#conker")
+    groups = groups_with(view_of(plan, strings), "#conker")
     expect groups.size == given.diameters.size
     for at, group in groups {
       conker = conker_in(group)
@@ -42,17 +47,17 @@ test "from the end, each conker hangs by its top from the end of its string" (fa
 
 test "from the end, each ring is just where its ideal conker is" (family: Family) {
   plan = Plan(family.setup()) catch _ { return }
-  rings = groups_with(draw(plan, :rounded).into_text(), `class="ring"`)
-  ideal = groups_with(draw(plan, :ideal).into_text(), "#conker")
+  rings = groups_with(view_of(plan, :rounded), `class="ring"`)
+  ideal = groups_with(view_of(plan, :ideal), "#conker")
   expect rings.map(group => ring_in(group)) == ideal.map(group => conker_in(group))
 }
 
 test "both rows are drawn to one scale, inside the view and clear of the ground" (family: Family) {
   given = family.setup()
   plan = Plan(given) catch _ { return }
-  zoom = zoom_of(draw(plan, :ideal).into_text())
+  zoom = zoom_of(view_of(plan, :ideal))
   for strings in Strings.all {
-    view = draw(plan, strings).into_text()
+    view = view_of(plan, strings)
     expect zoom_of(view) == zoom
 
     ground = numbers(view, `class="grass" x="-225" y="`, `"`).first()

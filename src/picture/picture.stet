@@ -1,4 +1,5 @@
-// The animated SVG, with the ideal row beside the rounded one.
+// The animated SVG, with the ideal row beside the rounded one. If the row was measured, it's also
+// shown as hung and as retied.
 //
 // It moves by CSS and not by SMIL, whose durations some browsers round to a millisecond. Over a
 // cycle, that error would be as large as the ruler's.
@@ -6,7 +7,9 @@ import markup
 import ../air
 import ../motion { Strings }
 import ../plan { Plan }
+import ../tuning { Tuning }
 import ./end_view
+import ./row { Row }
 import ./timeline
 import ./top_view
 
@@ -17,16 +20,28 @@ const look: Html = embed "look.html"
 const let_go: Html = embed "let_go.html"
 
 const banner_height = 68
+const panel_height = 534
 
-pub fn svg(plan: Plan) -> Text {
+// From the top of the title to the bottom of the timeline.
+const planned_height = 812
+
+const about_rings = "Blue rings show where the ideal conkers are"
+
+pub fn svg(plan: Plan, tuned: Tuning? = none) -> Text {
   var warning: Html = "", top = 0
   if air.warning(plan.setup.angle) is some((problem, advice)) {
     warning = banner(problem, advice)
     top = -banner_height
   }
 
+  var retying: Html = "", bottom = planned_height
+  if tuned is some(found) {
+    retying = tuned_panels(found)
+    bottom += panel_height + 20
+  }
+
   page: Html = """
-    <svg xmlns="http://www.w3.org/2000/svg" viewBox="0 {top} 1000 {812 - top}">
+    <svg xmlns="http://www.w3.org/2000/svg" viewBox="0 {top} 1000 {bottom - top}">
     <title>Conkers in a pendulum wave</title>
     {look}
     {end_view.animation(plan)}
@@ -34,9 +49,9 @@ pub fn svg(plan: Plan) -> Text {
     <rect width="100%" height="100%" fill="#f6ecd9"/>{warning}
     <text class="title" x="500" y="42">Conkers in a pendulum wave</text>
     <text x="500" y="66">{plan.setup.summary()}</text>
-    <g id="ideal" transform="translate(255 84)">{panel(plan, :ideal)}</g>
-    <g id="rounded" transform="translate(745 84)">{panel(plan, :rounded)}</g>
-    <g transform="translate(20 642)">{timeline.draw(plan)}</g>
+    <g id="ideal" transform="translate(255 84)">{planned_panel(plan, :ideal)}</g>
+    <g id="rounded" transform="translate(745 84)">{planned_panel(plan, :rounded)}</g>
+    <g transform="translate(20 642)">{timeline.draw(plan)}</g>{retying}
     {let_go}
     </svg>
 
@@ -56,19 +71,30 @@ fn banner(problem: Str, advice: Str) -> Html {
     """
 }
 
-// A panel's origin is the middle of its top edge.
-fn panel(plan: Plan, strings: Strings) -> Html {
+fn planned_panel(plan: Plan, strings: Strings) -> Html {
   (heading, note) = match strings {
     :ideal => ("Ideal strings", "Each conker makes one more swing per cycle than the last")
-    :rounded => ("Rounded to the ruler", "Blue rings show where the ideal conkers are")
+    :rounded => ("Rounded to the ruler", about_rings)
   }
 
+  panel(plan, Row.planned(plan, strings), heading, note)
+}
+
+fn tuned_panels(tuned: Tuning) -> Html {
   """
-    <rect class="card" x="-235" width="470" height="534" rx="10"/>
+    <g id="hung" transform="translate(255 {planned_height})">{panel(tuned.plan, Row.as_hung(tuned), "As hung", about_rings)}</g>
+    <g id="retied" transform="translate(745 {planned_height})">{panel(tuned.plan, Row.retied(tuned), "Retied", about_rings)}</g>
+    """
+}
+
+// A panel's origin is the middle of its top edge.
+fn panel(plan: Plan, shown: Row, heading: Str, note: Str) -> Html {
+  """
+    <rect class="card" x="-235" width="470" height="{panel_height}" rx="10"/>
     <text class="heading" y="28">{heading}</text>
     <text class="small" y="46">{note}</text>
-    <g transform="translate(0 68)">{end_view.draw(plan, strings)}</g>
+    <g transform="translate(0 68)">{end_view.draw(plan, shown)}</g>
     <text class="small" y="367">From above</text>
-    <g transform="translate(0 438)">{top_view.draw(plan, strings)}</g>
+    <g transform="translate(0 438)">{top_view.draw(plan, shown)}</g>
     """
 }

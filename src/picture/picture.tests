@@ -1,4 +1,8 @@
-import ../samples { garden }
+import ../newton
+import ../printed
+import ../report
+import ../samples { Family, Knots, garden, hang }
+import ../setup { Mm, Setup }
 import ./drawn { fields, numbers }
 
 test "each panel says which strings it shows, and numbers its conkers as the list does" {
@@ -8,4 +12,87 @@ test "each panel says which strings it shows, and numbers its conkers as the lis
   for shown in [ideal, rounded] {
     expect numbers(shown, "y='84'>", "<") == List.filled_by(12, at => F64(at + 1))
   }
+}
+
+// What follows this panel's id, up to the next panel.
+fn panel_in(picture: Str, id: Str) -> Text { fields(picture, "<g id=\"{id}\"", "<g id=")[0] }
+
+fn periods(shown: Str, class: Str) -> List<F64> {
+  numbers(shown, "class=\"{class}\" style=\"animation-duration: ", "s")
+}
+
+test "the tuned panels swing the printed lengths, beside the ideal rings" (
+  family: Family,
+  knots: Knots,
+) {
+  given = family.setup()
+  plan = Plan(given) catch _ { return }
+  tuned = Tuning(plan, hang(plan, knots))
+  picture = svg(plan, tuned)
+  reties = printed.reties(report.text(plan, tuned))
+  ideal = panel_in(picture, "ideal")
+  for (id, heading, lengths) in [
+    ("hung", "As hung", reties.map(line => line.hung)),
+    ("retied", "Retied", reties.map(line => line.retied)),
+  ] {
+    shown = panel_in(picture, id)
+    expect fields(shown, `class="heading" y="28">`, "<") == [heading]
+    expect fields(shown, `class="string" y2="`, `"`).map(length => Mm.read(length) else 0)
+      == lengths
+    expect numbers(shown, `class="ring" cy="`, `"`)
+      == numbers(ideal, `/><use href="#conker" transform="translate(0 `, ")")
+
+    // From the end, all the rings come first. From above, each comes just before its conker.
+    (from_end, from_above) = (periods(shown, "swing"), periods(shown, "sway"))
+    expect from_end[..lengths.size] == periods(ideal, "swing")
+    for at, length in lengths {
+      period = from_end[lengths.size + at]
+      expect newton.has_period(F64(length), F64(given.diameters[at]), F64(given.angle), period)
+      expect from_above[2 * at] == from_end[at] and from_above[2 * at + 1] == period
+    }
+  }
+}
+
+test "the tuned panels are added before all is let go, and change nothing else" (
+  family: Family,
+  knots: Knots,
+) {
+  plan = Plan(family.setup()) catch _ { return }
+  (_, some(plain)) = svg(plan).cut('\n') else panic("the first line has the picture's size")
+  (_, some(tuned)) =
+    svg(plan, Tuning(plan, hang(plan, knots))).cut('\n') else panic("so it does here")
+  ending = plain.find_bytes("\n<style>\n.swing") else panic("it ends by letting go")
+  expect tuned.starts_with(plain[..ending]) and tuned.ends_with(plain[ending..])
+}
+
+fn zoom_in(shown: Str) -> F64 { numbers(shown, `<g transform="scale(`, ")")[0] }
+
+test "the tuned panels share a scale, which fits every conker that isn't too low" (
+  family: Family,
+  knots: Knots,
+) {
+  given = family.setup()
+  plan = Plan(given) catch _ { return }
+  picture = svg(plan, Tuning(plan, hang(plan, knots)))
+  zoom = zoom_in(panel_in(picture, "hung"))
+  for shown in [panel_in(picture, "hung"), panel_in(picture, "retied")] {
+    expect zoom_in(shown) == zoom
+    expect numbers(shown, "--reach: ", "px").all(reach => reach <= 56.0)
+    for at, length in numbers(shown, `class="string" y2="`, `"`) {
+      radius = F64(given.diameters[at]) / 2.0
+      if length + 2.0 * radius > F64(given.frame - given.clearance) { continue }
+      expect (length + 2.0 * radius) * zoom <= 270.0 + 1e-9
+      expect ((length + radius) * given.radians().sin() + radius) * zoom <= 220.0 + 1e-9
+    }
+  }
+}
+
+test "a string that's far too low shrinks nothing" {
+  plan = Plan(Setup { ..garden(), angle: each(25, 90) })
+  var hung = plan.cuts()
+  hung[4] = each(4150, 1_000_000_000_000)
+  picture = svg(plan, Tuning(plan, hung))
+  (as_hung, rounded) = (panel_in(picture, "hung"), panel_in(picture, "rounded"))
+  expect zoom_in(as_hung) == zoom_in(rounded)
+  expect numbers(as_hung, "--reach: ", "px")[..9] == numbers(rounded, "--reach: ", "px")[..9]
 }

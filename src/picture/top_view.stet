@@ -1,10 +1,11 @@
 // The row from above, where its snakes and groups show best. The origin is the middle of the bar.
 // Swings are stretched to fill the view, so that a narrow release is as easy to read as a wide one.
 import markup
-import ../motion { Strings, Swinger }
+import ../motion { Swinger }
 import ../pendulum
 import ../plan { Plan }
 import ./keyframes
+import ./row { Row }
 
 // The room to draw in, in pixels.
 const width = 430.0
@@ -34,28 +35,27 @@ pub fn animations(plan: Plan) -> List<Html> {
 // Pixels to the millimetre, for swings and for conkers, and pixels between neighbours.
 data Scale { reach: F64, radius: F64, spacing: F64 }
 
-fn Scale.new(plan: Plan) -> Scale {
+fn Scale.new(plan: Plan, to_fit: [Swinger]) -> Scale {
   var longest = 0.0, biggest = 0.0
-  for conker in plan.conkers {
-    radius = F64(conker.diameter) / 2.0
-    longest = max(longest, F64(max(conker.ideal, conker.cut)) + radius)
-    biggest = max(biggest, radius)
+  for swinger in to_fit {
+    longest = max(longest, swinger.to_center())
+    biggest = max(biggest, swinger.radius())
   }
 
   spacing = width / F64(plan.conkers.size)
   Scale { reach: max_reach / longest, radius: min(max_radius, 0.45 * spacing) / biggest, spacing }
 }
 
-pub fn draw(plan: Plan, strings: Strings) -> Html {
-  scale = Scale(plan)
+pub fn draw(plan: Plan, shown: Row) -> Html {
+  scale = Scale(plan, shown.to_fit)
   var places = List<Html>()
   for at, conker in plan.conkers {
     var shapes: Html = ""
-    if strings is :rounded {
+    if shown.has_rings {
       shapes.add(ring(scale, motion.swinger(plan, conker, :ideal)))
     }
 
-    shapes.add(on_string(scale, motion.swinger(plan, conker, strings)))
+    shapes.add(on_string(scale, shown.conkers[at]))
     if scale.spacing >= label_width { shapes.add("<text class='small' y='84'>{at + 1}</text>") }
 
     x = (F64(at) + 0.5) * scale.spacing - width / 2.0
@@ -84,5 +84,9 @@ fn swaying(scale: Scale, swinger: Swinger, shape: Html) -> Html {
     """
 }
 
-fn reach(scale: Scale, swinger: Swinger) -> F64 { (swinger.to_center() * scale.reach).round_to(3) }
+// A conker that's too low to be in the scale stays in view, so that its timing still shows.
+fn reach(scale: Scale, swinger: Swinger) -> F64 {
+  min(swinger.to_center() * scale.reach, max_reach).round_to(3)
+}
+
 fn radius(scale: Scale, swinger: Swinger) -> F64 { (swinger.radius() * scale.radius).round_to(3) }

@@ -1,3 +1,4 @@
+import ../motion { Strings }
 import ../newton
 import ../samples { Family }
 import ./drawn { fields, numbers, only_number }
@@ -21,10 +22,14 @@ fn balls(view: Str, radius_start: Str, radius_end: Str) -> List<Ball> {
 fn conkers_in(view: Str) -> List<Ball> { balls(view, "'#conker' transform='scale(", ")") }
 fn rings_in(view: Str) -> List<Ball> { balls(view, "'ring' r='", "'") }
 
+fn view_of(plan: Plan, strings: Strings) -> Text {
+  draw(plan, Row.planned(plan, strings)).into_text()
+}
+
 test "from above, each string reaches its conker and keeps time with it" (family: Family) {
   plan = Plan(family.setup()) catch _ { return }
   for strings in Strings.all {
-    view = draw(plan, strings).into_text()
+    view = view_of(plan, strings)
     lines = fields(view, `<line class="string stretch"`, "/>")
     conkers = conkers_in(view)
     expect lines.size == plan.conkers.size and conkers.size == lines.size
@@ -37,7 +42,7 @@ test "from above, each string reaches its conker and keeps time with it" (family
 
 test "from above, each ring is just where its ideal conker is" (family: Family) {
   plan = Plan(family.setup()) catch _ { return }
-  expect rings_in(draw(plan, :rounded).into_text()) == conkers_in(draw(plan, :ideal).into_text())
+  expect rings_in(view_of(plan, :rounded)) == conkers_in(view_of(plan, :ideal))
 }
 
 test "from above, swings are in proportion to the lengths, and fill the view" (family: Family) {
@@ -45,7 +50,7 @@ test "from above, swings are in proportion to the lengths, and fill the view" (f
   arms = plan.conkers.map(conker => F64(conker.ideal) + F64(conker.diameter) / 2.0)
     + plan.conkers.map(conker => F64(conker.cut) + F64(conker.diameter) / 2.0)
   longest = arms.max_by(arm => arm) else panic("a row has conkers")
-  conkers = conkers_in(draw(plan, :ideal).into_text() + draw(plan, :rounded).into_text())
+  conkers = conkers_in(view_of(plan, :ideal) + view_of(plan, :rounded))
   for at, arm in arms {
     expect conkers[at].reach.is_near(max_reach * arm / longest, 0.001)
   }

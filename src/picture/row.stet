@@ -1,0 +1,35 @@
+// What one panel swings.
+import ../motion { Strings, Swinger }
+import ../plan { Plan }
+import ../setup { Length }
+import ../tuning { Tuning, is_too_low }
+
+// Two panels that are side by side have the same conkers to fit, and so the same scale.
+pub data Row { conkers: List<Swinger>, has_rings: Bool, to_fit: List<Swinger> }
+
+pub fn Row.planned(plan: Plan, strings: Strings) -> Row {
+  Row { conkers: swingers(plan, strings), has_rings: strings is :rounded, to_fit: both_rows(plan) }
+}
+
+pub fn Row.as_hung(tuned: Tuning) -> Row { tied_row(tuned, tuned.hung) }
+pub fn Row.retied(tuned: Tuning) -> Row { tied_row(tuned, tuned.retied) }
+
+// A string that's too low may be of any length, so fitting it could shrink the rest to nothing.
+fn tied_row(tuned: Tuning, lengths: [Length]) -> Row {
+  plan = tuned.plan
+  var conkers = List<Swinger>(), to_fit = both_rows(plan)
+  for at, conker in plan.conkers {
+    conkers.push(motion.tied(plan, conker, lengths[at]))
+    for length in [tuned.hung[at], tuned.retied[at]] {
+      if not is_too_low(plan, conker, length) { to_fit.push(motion.tied(plan, conker, length)) }
+    }
+  }
+
+  Row { conkers, has_rings: true, to_fit }
+}
+
+fn both_rows(plan: Plan) -> List<Swinger> { swingers(plan, :ideal) + swingers(plan, :rounded) }
+
+fn swingers(plan: Plan, strings: Strings) -> List<Swinger> {
+  plan.conkers.map(conker => motion.swinger(plan, conker, strings))
+}
