@@ -5,7 +5,7 @@ import ./motion
 import ./plan { Plan }
 import ./setup { exact_text }
 import ./timetable { InStep }
-import ./tuning { Tuning, count_moves, is_in_tune, spread }
+import ./tuning { Tuning, is_in_tune, spread }
 
 pub fn text(plan: Plan, tuned: Tuning? = none) -> Text {
   claim if air.warning(plan.setup.angle) is some((problem, advice)) {
@@ -109,7 +109,7 @@ fn outcome(tuned: Tuning) -> Text {
   before = spread(tuned.plan, tuned.hung)
   after = spread(tuned.plan, tuned.retied)
   ending = if is_in_tune(after) { "is then in tune" } else { "needs a finer ruler to be in tune" }
-  "Retie {count_moves(tuned.hung, tuned.retied)} of {tuned.hung.size} strings. "
+  "Retie {tuned.moved().size} of {tuned.hung.size} strings. "
     + "The spread goes from {before.to_fixed(3)} to {after.to_fixed(3)} of a swing.\n"
     + "The row {ending}.\n"
 }

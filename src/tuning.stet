@@ -32,6 +32,11 @@ pub fn Tuning.new(take plan: Plan, take hung: List<Length>) -> Tuning {
   Tuning { plan, hung, retied: best.lengths }
 }
 
+// The positions of the strings to retie.
+pub fn Tuning.moved(self) -> List<Int> {
+  List.filled_by(@hung.size, at => at).filter(at => @retied[at] != @hung[at])
+}
+
 // What to do to one conker's string, in the words of the list and the picture.
 pub fn Tuning.instruction(self, at: Int) -> Text {
   (now, wanted) = (@hung[at], @retied[at])
@@ -56,7 +61,7 @@ pub fn is_too_low(plan: Plan, conker: Conker, string: Length) -> Bool {
   string > room_for_string(plan.setup, conker.diameter)
 }
 
-pub fn count_moves(hung: [Length], retied: [Length]) -> Int {
+fn count_moves(hung: [Length], retied: [Length]) -> Int {
   var moves = 0
   for at, length in hung {
     if retied[at] != length { moves += 1 }

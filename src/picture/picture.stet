@@ -21,6 +21,7 @@ const let_go: Html = embed "let_go.html"
 
 const banner_height = 68
 const panel_height = 534
+const line_height = 25
 
 // From the top of the title to the bottom of the timeline.
 const planned_height = 812
@@ -37,7 +38,7 @@ pub fn svg(plan: Plan, tuned: Tuning? = none) -> Text {
   var retying: Html = "", bottom = planned_height
   if tuned is some(found) {
     retying = tuned_panels(found)
-    bottom += panel_height + 20
+    bottom += hung_height(found) + 20
   }
 
   page: Html = """
@@ -81,16 +82,39 @@ fn planned_panel(plan: Plan, strings: Strings) -> Html {
 }
 
 fn tuned_panels(tuned: Tuning) -> Html {
+  as_hung = panel(tuned.plan, Row.as_hung(tuned), "As hung", about_rings, hung_height(tuned))
+  retied = panel(tuned.plan, Row.retied(tuned), "Retied", about_rings)
   """
-    <g id="hung" transform="translate(255 {planned_height})">{panel(tuned.plan, Row.as_hung(tuned), "As hung", about_rings)}</g>
-    <g id="retied" transform="translate(745 {planned_height})">{panel(tuned.plan, Row.retied(tuned), "Retied", about_rings)}</g>
+    <g id="hung" transform="translate(255 {planned_height})">{as_hung}{instructions(tuned)}</g>
+    <g id="retied" transform="translate(745 {planned_height})">{retied}</g>
     """
 }
 
+// "As hung" grows by a line for each string to retie, since a conker's lane has no room for words.
+fn hung_height(tuned: Tuning) -> Int {
+  lines = tuned.moved().size
+  if lines == 0 { panel_height } else { panel_height + lines * line_height + 18 }
+}
+
+fn instructions(tuned: Tuning) -> List<Html> {
+  var lines = List<Html>()
+  for line, at in tuned.moved() {
+    lines.push("""
+      <g class="instruction" transform="translate(0 {panel_height + 8 + line * line_height})">
+      <rect x="-215" width="430" height="{line_height - 3}" rx="5" fill="{top_view.mark_color}"/>
+      <text x="-205" y="16" style="font-size: 15px; text-anchor: start">Conker {at + 1}: {tuned.instruction(at)}</text>
+      </g>
+
+      """)
+  }
+
+  lines
+}
+
 // A panel's origin is the middle of its top edge.
-fn panel(plan: Plan, shown: Row, heading: Str, note: Str) -> Html {
+fn panel(plan: Plan, shown: Row, heading: Str, note: Str, height: Int = panel_height) -> Html {
   """
-    <rect class="card" x="-235" width="470" height="{panel_height}" rx="10"/>
+    <rect class="card" x="-235" width="470" height="{height}" rx="10"/>
     <text class="heading" y="28">{heading}</text>
     <text class="small" y="46">{note}</text>
     <g transform="translate(0 68)">{end_view.draw(plan, shown)}</g>

@@ -96,3 +96,22 @@ test "a string that's far too low shrinks nothing" {
   expect zoom_in(as_hung) == zoom_in(rounded)
   expect numbers(as_hung, "--reach: ", "px")[..9] == numbers(rounded, "--reach: ", "px")[..9]
 }
+
+test "only \"As hung\" marks the conkers to retie, with the list's words" (
+  family: Family,
+  knots: Knots,
+) {
+  plan = Plan(family.setup()) catch _ { return }
+  tuned = Tuning(plan, hang(plan, knots))
+  picture = svg(plan, tuned)
+  reties = printed.reties(report.text(plan, tuned))
+  to_retie = reties.filter(line => line.instruction != "leave")
+  as_hung = panel_in(picture, "hung")
+  expect fields(as_hung, ">Conker ", "<")
+    == to_retie.map(line => "{line.number}: {line.instruction}")
+
+  places = numbers(as_hung, "<g transform='translate(", ")")
+  expect numbers(as_hung, `class="lane" transform="translate(`, ")")
+    == to_retie.map(line => places[line.number - 1])
+  expect picture.count(`"lane"`) == to_retie.size and picture.count(">Conker ") == to_retie.size
+}

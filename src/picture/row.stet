@@ -4,14 +4,21 @@ import ../plan { Plan }
 import ../setup { Length }
 import ../tuning { Tuning, is_too_low }
 
-// Two panels that are side by side have the same conkers to fit, and so the same scale.
-pub data Row { conkers: List<Swinger>, has_rings: Bool, to_fit: List<Swinger> }
+pub data Row {
+  conkers: List<Swinger>,
+  has_rings: Bool,
+  to_fit: List<Swinger>,  // Panels that are side by side share these, and so share a scale.
+  marked: List<Int> = [],
+}
 
 pub fn Row.planned(plan: Plan, strings: Strings) -> Row {
   Row { conkers: swingers(plan, strings), has_rings: strings is :rounded, to_fit: both_rows(plan) }
 }
 
-pub fn Row.as_hung(tuned: Tuning) -> Row { tied_row(tuned, tuned.hung) }
+pub fn Row.as_hung(tuned: Tuning) -> Row {
+  Row { ..tied_row(tuned, tuned.hung), marked: tuned.moved() }
+}
+
 pub fn Row.retied(tuned: Tuning) -> Row { tied_row(tuned, tuned.retied) }
 
 // A string that's too low may be of any length, so fitting it could shrink the rest to nothing.

@@ -15,6 +15,8 @@ const max_radius = 11.0
 // Conkers that are closer together than this have no room for their numbers.
 const label_width = 16.0
 
+pub const mark_color = "#ffd978"
+
 // How far out a conker is after this many swings, from 1 where it was let go to -1 opposite.
 pub fn sideways(plan: Plan, swings: F64) -> F64 {
   release = plan.setup.radians()
@@ -58,11 +60,24 @@ pub fn draw(plan: Plan, shown: Row) -> Html {
     shapes.add(on_string(scale, shown.conkers[at]))
     if scale.spacing >= label_width { shapes.add("<text class='small' y='84'>{at + 1}</text>") }
 
-    x = (F64(at) + 0.5) * scale.spacing - width / 2.0
-    places.push("<g transform='translate({x.round_to(3)})'>{shapes}</g>\n")
+    places.push("<g transform='translate({across(scale, at)})'>{shapes}</g>\n")
   }
 
-  "<path class='wood' d='M -220 0 H 220'/>\n{places}"
+  lanes = shown.marked.map(at => lane(scale, at))
+  "{lanes}<path class='wood' d='M -220 0 H 220'/>\n{places}"
+}
+
+fn across(scale: Scale, at: Int) -> F64 {
+  ((F64(at) + 0.5) * scale.spacing - width / 2.0).round_to(3)
+}
+
+// A band behind a conker's whole swing, and its number.
+fn lane(scale: Scale, at: Int) -> Html {
+  half = min(0.46 * scale.spacing, 1.5 * max_radius).round_to(3)
+  """
+    <rect class="lane" transform="translate({across(scale, at)})" x="{-half}" y="-67" width="{2.0 * half}" height="157" rx="5" fill="{mark_color}"/>
+
+    """
 }
 
 fn on_string(scale: Scale, swinger: Swinger) -> Html {
