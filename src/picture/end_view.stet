@@ -34,13 +34,26 @@ pub fn draw(plan: Plan, shown: Row) -> Html {
   for swinger in shown.conkers { shapes.push(swinging(plan, swinger, on_string(swinger))) }
 
   zoom = pixels_per_mm(plan, shown.to_fit)
-  """
-    {frame(F64(plan.setup.frame) * zoom)}
+  scaled: Html = """
     <g transform="scale({zoom})">
     {shapes}</g>
+    """
+
+  """
+    {frame(F64(plan.setup.frame) * zoom)}
+    {if shown.is_cropped { cropped(scaled) } else { scaled }}
     <circle r="6" fill="#8a6a3f"/>
     """
 }
+
+// A picture with a cropped row needs this once. It runs from the top of a panel to below the grass.
+pub fn crop() -> Html {
+  """
+    <clipPath id="crop"><rect x="-234" y="-67" width="468" height="{67.0 + height + 12.0}"/></clipPath>
+    """
+}
+
+fn cropped(shapes: Html) -> Html { "<g clip-path='url(#crop)'>{shapes}</g>" }
 
 // The ground is left out if it would make the conkers tiny.
 fn pixels_per_mm(plan: Plan, to_fit: [Swinger]) -> F64 {

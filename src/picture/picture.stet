@@ -85,6 +85,7 @@ fn tuned_panels(tuned: Tuning) -> Html {
   as_hung = panel(tuned.plan, Row.as_hung(tuned), "As hung", about_rings, hung_height(tuned))
   retied = panel(tuned.plan, Row.retied(tuned), "Retied", about_rings)
   """
+    {end_view.crop()}
     <g id="hung" transform="translate(255 {planned_height})">{as_hung}{instructions(tuned)}</g>
     <g id="retied" transform="translate(745 {planned_height})">{retied}</g>
     """

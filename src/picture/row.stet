@@ -9,6 +9,7 @@ pub data Row {
   has_rings: Bool,
   to_fit: List<Swinger>,  // Panels that are side by side share these, and so share a scale.
   marked: List<Int> = [],
+  is_cropped: Bool = false,
 }
 
 pub fn Row.planned(plan: Plan, strings: Strings) -> Row {
@@ -22,6 +23,7 @@ pub fn Row.as_hung(tuned: Tuning) -> Row {
 pub fn Row.retied(tuned: Tuning) -> Row { tied_row(tuned, tuned.retied) }
 
 // A string that's too low may be of any length, so fitting it could shrink the rest to nothing.
+// It's cropped instead.
 fn tied_row(tuned: Tuning, lengths: [Length]) -> Row {
   plan = tuned.plan
   var conkers = List<Swinger>(), to_fit = both_rows(plan)
@@ -32,7 +34,7 @@ fn tied_row(tuned: Tuning, lengths: [Length]) -> Row {
     }
   }
 
-  Row { conkers, has_rings: true, to_fit }
+  Row { conkers, has_rings: true, to_fit, is_cropped: true }
 }
 
 fn both_rows(plan: Plan) -> List<Swinger> { swingers(plan, :ideal) + swingers(plan, :rounded) }

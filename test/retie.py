@@ -1,0 +1,88 @@
+#!/usr/bin/env python3
+"""Checks in Chromium that what to retie can be read, and that no string spoils the picture."""
+import os
+import re
+import shutil
+import subprocess
+import sys
+
+from screen import Screen
+
+GARDEN = "--frame 600 --cycle 40s --ruler 1.5875 32 30 35 28 31 33 29 34 30 27 32 31"
+NEAR = "553,510,474,441,{},384,357,336.5,314,297,275,263"
+
+# All twelve have to be retied, and the words for each are as long as they can be.
+LONGEST = ",".join(["999999999999.999999"] * 12)
+
+PAUSE = """
+for (const animation of document.getAnimations()) {
+  animation.pause();
+  animation.currentTime = %f;
+}
+await new Promise(painted => requestAnimationFrame(() => requestAnimationFrame(painted)));
+"""
+
+BOXES = """
+return [...document.querySelectorAll("%s")]
+  .map(shape => ({...shape.getBoundingClientRect().toJSON(), text: shape.textContent}));
+"""
+
+
+def show(screen, arguments):
+    report = subprocess.check_output([os.environ["PROGRAM"], *arguments.split()], encoding="utf-8")
+    screen.open("conkers.svg")
+    return report
+
+
+def is_inside(inner, outer):
+    return (outer["left"] <= inner["left"] < inner["right"] <= outer["right"]
+            and outer["top"] <= inner["top"] < inner["bottom"] <= outer["bottom"])
+
+
+def check_instructions(screen, arguments, count):
+    report = show(screen, arguments)
+    told = re.findall(r"^ +(\d+) .*  ((?:shorten|lengthen) .*)$", report, re.M)
+    assert len(told) == count, report
+
+    screen.run(PAUSE % 0)
+    [card], lines, lanes, numbers, conkers = [screen.run(BOXES % f"#hung {selector}") for selector in
+        [".card", ".instruction text", ".lane", "text[y='84']", ".sway use"]]
+    assert [line["text"] for line in lines] == [f"Conker {at}: {what}" for at, what in told], lines
+
+    width, height = screen.size
+    assert is_inside(card, {"left": 0, "top": 0, "right": width, "bottom": height}), card
+    for above, line in zip([lanes[0], *lines], lines):
+        assert is_inside(line, card) and line["top"] >= above["bottom"], (line, above, card)
+        assert line["height"] >= 14, line
+
+    for (at, _), lane in zip(told, lanes, strict=True):
+        for shapes in [numbers, conkers]:
+            assert [n + 1 for n, shape in enumerate(shapes) if is_inside(shape, lane)] == [int(at)]
+
+
+def check_low_string_stays_in_its_view(screen, angle, length):
+    """Outside the view from the end, it's painted just as if that string weren't there."""
+    show(screen, f"{GARDEN} --angle {angle} --tied {NEAR.format(length)}")
+    [card], [grass] = [screen.run(BOXES % f"#hung {selector}") for selector in [".card", ".grass"]]
+    screen.run(PAUSE % 300)
+    painted = screen.pixels()
+    screen.run("""document.querySelectorAll("#hung .swing:has(use)")[4].remove();""" + PAUSE % 300)
+    without = screen.pixels()
+
+    changed = [(x, y) for y, row in enumerate(painted) if row != without[y]
+               for x in range(len(row)) if row[x] != without[y][x]]
+    assert len(changed) > 100, f"a string of {length} mm isn't drawn"
+    for x, y in changed:
+        assert card["left"] <= x < card["right"] and card["top"] <= y < grass["bottom"], (length, x, y)
+
+
+if not shutil.which("chromium"):
+    with open(os.environ["SKIP_FILE"], "w") as reason:
+        reason.write("Chromium isn't installed")
+    sys.exit(0)
+
+with Screen() as screen:
+    check_instructions(screen, f"{GARDEN} --angle 25 --tied {NEAR.format(407)}", 6)
+    check_instructions(screen, f"{GARDEN} --angle 90 --tied {LONGEST}", 12)
+    for angle, length in [(25, 4070), (90, 700), (25, "1e12")]:
+        check_low_string_stays_in_its_view(screen, angle, length)
