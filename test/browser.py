@@ -4,6 +4,7 @@
 The rounded conkers have to be where Newton's law puts the lengths on the printed cutting list, and
 the ideal ones have to be in the printed groups. In every view, a conker has to be on the end of its
 string, and a ring on its ideal conker. The timeline has to point at the pattern that's showing.
+With --tied, the rows as hung and as retied have to be where their printed lengths put them too.
 """
 import json
 import math
@@ -66,6 +67,7 @@ document.body.textContent = JSON.stringify(moments.map(seconds => {
   return {
     ideal: pose("ideal"),
     rounded: pose("rounded"),
+    tuned: ["hung", "retied"].filter(panel => document.getElementById(panel)).map(pose),
     timeline: timeline(),
     fixed_strokes: fixedStrokes(),
   };
@@ -94,6 +96,16 @@ def play(svg, moments):
     dom = subprocess.check_output(
         browser + ["file://" + os.path.abspath("page.html")], encoding="utf-8", timeout=120)
     return json.loads(re.search("<body>(.*?)\n?</body>", dom, re.S)[1])
+
+
+def check_swings(panel, released, conkers, seconds):
+    for at, (length, size) in enumerate(conkers):
+        expected = newton(length, size, seconds)
+        assert abs(panel["angles"][at] - expected) < 0.05, (seconds, at, expected, panel)
+
+        out = math.sin(math.radians(expected)) / math.sin(math.radians(RELEASE))
+        released_at = released["offsets"][at]
+        assert abs(panel["offsets"][at] / released_at - out) < 0.002, (seconds, at, out, panel)
 
 
 def check_strings(view, is_from_above, where):
@@ -152,13 +164,7 @@ with open("conkers.svg", encoding="utf-8") as svg:
 for seconds, (_, in_step), pose in zip(moments, events, poses, strict=True):
     rounded, ideal = pose["rounded"], pose["ideal"]["angles"]
     assert len(rounded["angles"]) == len(ideal) == len(conkers)
-    for at, (cut, size) in enumerate(conkers):
-        expected = newton(cut, size, seconds)
-        assert abs(rounded["angles"][at] - expected) < 0.05, (seconds, at, expected, rounded)
-
-        out = math.sin(math.radians(expected)) / math.sin(math.radians(RELEASE))
-        released_at = poses[0]["rounded"]["offsets"][at]
-        assert abs(rounded["offsets"][at] / released_at - out) < 0.002, (seconds, at, out, rounded)
+    check_swings(rounded, poses[0]["rounded"], conkers, seconds)
 
     check_timeline(pose["timeline"], seconds, moments)
     check_none_is_squashed(pose["fixed_strokes"], seconds)
@@ -173,3 +179,22 @@ for seconds, (_, in_step), pose in zip(moments, events, poses, strict=True):
         for group in in_step.split("|"):
             angles = [ideal[int(number) - 1] for number in group.split()]
             assert max(angles) - min(angles) < 0.01, (seconds, group, ideal)
+
+# No string that fits is longer than the plan's first, so all four panels have one scale.
+hung = [cut + slip for (cut, _), slip in zip(conkers, [-9, 0, 11.5, 900, -20, 0.25, 3, -7])]
+arguments += " --tied " + ",".join(map(str, hung))
+report = subprocess.check_output([os.environ["PROGRAM"], *arguments.split()], encoding="utf-8")
+ElementTree.parse("conkers.svg")
+printed = re.findall(r"^ +\d+ +(\S+) +\S+ +(\S+) +\S+  (?:leave|shorten|lengthen)", report, re.M)
+assert [float(length) for length, _ in printed] == hung, report
+with open("conkers.svg", encoding="utf-8") as svg:
+    poses = play(svg.read(), moments)
+
+for seconds, pose in zip(moments, poses, strict=True):
+    check_none_is_squashed(pose["fixed_strokes"], seconds)
+    for panel, released, lengths in zip(pose["tuned"], poses[0]["tuned"], zip(*printed), strict=True):
+        row = [(float(length), float(size)) for length, size in zip(lengths, SIZES, strict=True)]
+        check_swings(panel, released, row, seconds)
+        for view in ["end", "above"]:
+            check_strings(panel[view], view == "above", (seconds, lengths, view))
+            check_rings(panel[view]["rings"], pose["ideal"][view]["conkers"], (seconds, view))

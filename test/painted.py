@@ -14,6 +14,7 @@ from screen import Screen
 
 GARDEN = "--frame 600 --angle 25 --cycle 40s 32 30 35 28 31 33 29 34 30 27 32 31"
 CROWD = "--frame 2000 --angle 90 --cycle 90s" + " 30" * 30
+TIED = "--ruler 1 --tied 553,510,474,441,1e12,384,357,336.5,3140,297,275,263"
 
 # Paints each frame's time, in microseconds, as the colors of the first two pixels. It also holds
 # each frame up, as a slow machine would, which pulls a browser's clocks further apart.
@@ -144,3 +145,4 @@ with Screen() as screen:
     for row in [f"--ruler 5 {GARDEN}", f"--ruler 25 {CROWD}"]:
         for piece_count in [1, 20]:
             check_plays_as_one_however_it_arrives(screen, row, piece_count)
+    check_plays_as_one_however_it_arrives(screen, f"{TIED} {GARDEN}", 20)

@@ -22,12 +22,22 @@ grep -q 'the cutting list is being printed to the same file' err
 grep -q '^ 20000  *30 ' list.txt
 test "$(grep -c 'class="string" y2=' conkers.svg)" = 40000
 
+# The longest row that can be tuned, with so fine a ruler that each string has a billion lengths.
+row="--frame 1040 --angle 25 --cycle 200s --ruler 0.000001 $(yes 30 | head -n 100)"
+for measured in "--tied $(seq -s, 301 400)" "--timed $(seq -s, 101 200)"; do
+  "$PROGRAM" $row $measured > list.txt
+  grep -q '^The row is then in tune.$' list.txt
+  test "$(grep -c 'class="string" y2=' conkers.svg)" = 400
+done
+
 # The ends of every range leave no broken numbers in the list or the picture.
 for extreme in \
   '--frame 1e12 --angle 90 --cycle 300000000h --ruler 0.000001 0.000001 1e11' \
   '--frame 1e12 --angle 0.001 --cycle 1000h --ruler 1e9 1e9 1e9' \
   '--frame 0.001 --clearance 0 --angle 0.001 --cycle 1ms --ruler 0.000001 0.000001 0.000001'
 do
-  "$PROGRAM" $extreme > list.txt
-  if grep -iwE 'nan|inf|infinity' list.txt conkers.svg; then exit 1; fi
+  for measured in '' '--tied 0.000001,1e12' '--tied 1e12,0.000001'; do
+    "$PROGRAM" $extreme $measured > list.txt
+    if grep -iwE 'nan|inf|infinity' list.txt conkers.svg; then exit 1; fi
+  done
 done
