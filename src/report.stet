@@ -8,6 +8,8 @@ import ./timetable { InStep }
 import ./tuning { Tuning, is_in_tune, spread }
 
 pub fn text(plan: Plan, tuned: Tuning? = none) -> Text {
+  proved require if tuned is some(found) { found.plan == plan }
+
   claim if air.warning(plan.setup.angle) is some((problem, advice)) {
     result.ends_with("\n{problem}\n{advice}\n")
   }

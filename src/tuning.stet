@@ -10,17 +10,45 @@ pub type Tuning {
   pub readonly hung: List<Length>,
   pub readonly retied: List<Length>,
 }
+  claim @hung.size == @plan.conkers.size and @retied.size == @hung.size
+  claim can_be_retied(@plan, @hung, @retied)
+  // Unless a string is too low, the spread never widens, and a row that's in tune is left alone.
+  claim if none_is_too_low(@plan, @hung) { not (spread(@plan, @retied) > spread(@plan, @hung)) }
+  claim if none_is_too_low(@plan, @hung) and spread(@plan, @hung) < 0.125 { @retied == @hung }
+
+spec fn clears_ground(plan: Plan, conker: Conker, string: Length) -> Bool {
+  plan.setup.frame.units - string.units - conker.diameter.units >= plan.setup.clearance.units
+}
+
+spec fn none_is_too_low(plan: Plan, lengths: [Length]) -> Bool {
+  lengths.size == plan.conkers.size
+    and every at, length in lengths { clears_ground(plan, plan.conkers[at], length) }
+}
+
+// Every string moves by whole steps of the ruler, and ends clear of the ground.
+spec fn can_be_retied(plan: Plan, hung: [Length], retied: [Length]) -> Bool {
+  retied.size == hung.size and none_is_too_low(plan, retied) and every at, length in retied {
+    (length.units - hung[at].units) % plan.setup.ruler.units == 0
+  }
+}
 
 pub fn Tuning.new(take plan: Plan, take hung: List<Length>) -> Tuning {
   require hung.size == plan.conkers.size
+  claim result.plan == old plan and result.hung == old hung
 
+  // The first choice keeps all that it can, and is only given up for a better one.
   var best = choose(plan, hung, List.filled(hung.size, true))
+  spec first = best
 
   // Only the ends of what's kept set the aim. Moving a string between them can't narrow the spread,
   // so it's enough to try each range of drifts, and then to keep nothing.
   drifts = motion.drifts(plan, hung)
   for least in drifts {
+    invariant is_outcome(plan, hung, best) and is_no_worse(best, first)
+
     for greatest in drifts {
+      invariant is_outcome(plan, hung, best) and is_no_worse(best, first)
+
       if greatest < least { continue }
       other = choose(plan, hung, drifts.map(drift => least <= drift <= greatest))
       if other.is_better_than(best) { best = other }
@@ -34,6 +62,10 @@ pub fn Tuning.new(take plan: Plan, take hung: List<Length>) -> Tuning {
 
 // The positions of the strings to retie.
 pub fn Tuning.moved(self) -> List<Int> {
+  claim every at: Int {
+    result.has(at) == (0 <= at < @hung.size and @retied[at] != @hung[at])
+  }
+
   List.filled_by(@hung.size, at => at).filter(at => @retied[at] != @hung[at])
 }
 
@@ -58,10 +90,15 @@ fn ends(drifts: [F64]) -> (F64, F64)? { (try drifts.min(), try drifts.max()) }
 pub fn is_in_tune(row_spread: F64) -> Bool { row_spread < 0.125 }
 
 pub fn is_too_low(plan: Plan, conker: Conker, string: Length) -> Bool {
+  claim result == not clears_ground(plan, conker, string)
+
   string > room_for_string(plan.setup, conker.diameter)
 }
 
 fn count_moves(hung: [Length], retied: [Length]) -> Int {
+  require retied.size == hung.size
+  claim result >= 0 and (result == 0) == (retied == hung)
+
   var moves = 0
   for at, length in hung {
     if retied[at] != length { moves += 1 }
@@ -73,8 +110,27 @@ fn count_moves(hung: [Length], retied: [Length]) -> Int {
 // How a choice ends.
 data Choice { lengths: List<Length>, spread: F64, moves: Int, aim: F64 }
 
+spec fn is_outcome(plan: Plan, hung: [Length], choice: Choice) -> Bool {
+  can_be_retied(plan, hung, choice.lengths)
+    and identical(choice.spread, spread(plan, choice.lengths))
+    and choice.moves >= 0
+    and (choice.moves == 0) == (choice.lengths == hung)
+}
+
+spec fn is_no_worse(choice: Choice, other: Choice) -> Bool {
+  if other.spread < 0.125 {
+    choice.spread < 0.125 and choice.moves <= other.moves
+  } else {
+    not (choice.spread > other.spread)
+  }
+}
+
 // Keeps the strings that are picked, unless they're too low, and moves the others toward them.
 fn choose(plan: Plan, hung: [Length], is_picked: [Bool]) -> Choice {
+  require hung.size == plan.conkers.size, is_picked.size == hung.size
+  claim is_outcome(plan, hung, result)
+  claim if none_is_too_low(plan, hung) and not is_picked.has(false) { result.lengths == hung }
+
   is_kept = List.filled_by(
     hung.size,
     at => is_picked[at] and not is_too_low(plan, plan.conkers[at], hung[at]),
@@ -110,6 +166,10 @@ fn Choice.is_better_than(self, other: Choice) -> Bool {
 // Of the lengths that fit and are whole ruler steps from `hung`, the one whose drift is nearest the
 // aim. A tie goes to the shorter.
 fn nearest_length(plan: Plan, conker: Conker, hung: Length, aim: F64) -> Length {
+  proved require plan.conkers.has(conker)
+  claim clears_ground(plan, conker, result)
+  claim (result.units - hung.units) % plan.setup.ruler.units == 0
+
   ruler = plan.setup.ruler
 
   // This always fits, since it's at most one step, and the length to cut is at least one.

@@ -29,6 +29,8 @@ const planned_height = 812
 const about_rings = "Blue rings show where the ideal conkers are"
 
 pub fn svg(plan: Plan, tuned: Tuning? = none) -> Text {
+  proved require if tuned is some(found) { found.plan == plan }
+
   var warning: Html = "", top = 0
   if air.warning(plan.setup.angle) is some((problem, advice)) {
     warning = banner(problem, advice)
