@@ -37,6 +37,10 @@ test verdict {
   :groups(5), 0.16 => :lost
 }
 
+test "no split is lost at a scatter under 1/8, which a row that's in tune never reaches" {
+  expect verdict(:groups(each(2..=6)), 0.125 - F64.epsilon() / 16.0) != :lost
+}
+
 fn verdicts(given: Setup) -> List<Verdict> {
   plan = Plan(given) catch _ { panic("the test's row can be hung") }
   timetable.events(plan).map(event => verdict(event.pattern, scatter(plan, plan.cuts(), event)))

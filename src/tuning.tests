@@ -159,3 +159,13 @@ test "any lengths at all are retied without harm" (given: Setup, lengths: [Lengt
   plan = Plan(given) catch _ { return }
   check_no_harm(Tuning(plan, List.filled_by(plan.conkers.size, at => lengths[at % 5])))
 }
+
+// The shared drift puts the row across a whole or a half swing, where a scatter wraps around.
+test "a row that's only just in tune is left alone, and loses no pattern" {
+  plan = Plan(Setup { ..garden(), ruler: 0.000001, frame: 750, cycle: 20s })
+  (common, odd_one) = (each(-0.06, 0.0, 0.44, 0.94), each(0, 5, 11))
+  var hung = plan.conkers.map(conker => nearest_length(plan, conker, 1, common))
+  hung[odd_one] = nearest_length(plan, plan.conkers[odd_one], 1, common + 0.1249999)
+  expect 0.1249998 < spread(plan, hung) < 0.125
+  check_no_harm(Tuning(plan, hung))
+}
