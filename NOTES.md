@@ -58,8 +58,10 @@
   the fewest strings, then the one whose aim is nearest 0, then the lower aim.
 - A timing has up to 3 decimal places. It gives a length to the nearest 0.01 mm, and the drift is that
   length's. If it gives no allowed length, the command exits with 1, and names the first such conker.
-- A mistake in `--tied` or `--timed` exits with 2, even if the row couldn't be hung either.
+- A mistake in `--tied` or `--timed` exits with 2, even if the row couldn't be hung either. A timing
+  above about 9e15 s can't be read, and counts as one.
 - WHAT TO RETIE comes after the timetable's notes, and before any warning.
+- In "As hung", each conker to retie has a yellow lane from above, and a line below with the list's words.
 - "As hung" and "Retied" are below the timeline, and share a scale. A string that's too low doesn't count
   toward it. From the end, it's cut off at the edge of the view, and from above, its conker swings no
   further than the view allows.

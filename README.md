@@ -3,7 +3,8 @@
 Hang a row of conkers so that they swing into a snake, split into groups and line up again. This
 command picks each conker's number of swings, and solves its string's length, allowing for the
 conker's size and for wide swings. It prints a cutting list and a timetable of the patterns, and
-saves an animated SVG of the ideal strings beside the ones that your ruler can measure.
+saves an animated SVG of the ideal strings beside the ones that your ruler can measure. Once the
+row is hung, it tells you which strings to retie.
 
 ## Run it
 
@@ -22,9 +23,53 @@ cutting buys. [test/golden/garden.txt](test/golden/garden.txt) is the list for t
 | `--ruler MM` | The smallest step that you can measure. 1/16 inch is `1.5875` |
 | `--clearance MM` | The gap to keep above the ground, 10 by default |
 | `--svg FILE` | Where to save the animation, conkers.svg by default. An old one is replaced |
+| `--tied MM,MM,...` | Each string's length as hung, in order, to be told what to retie |
+| `--timed S,S,...` | Or else the seconds, to 3 places at most, that each conker took for its listed Swings |
 
-It exits with 1 if the row can't be hung, 2 for a wrong argument, and 3 if it can't write its output.
+It exits with 1 if the row can't be hung or no string gives a timing, 2 for a wrong argument, and 3 if
+it can't write its output.
 The physics has no air, and weightless strings. [NOTES.md](NOTES.md) has the other choices.
+
+## Tune the row
+Knots are seldom where you meant them to be, and a few millimetres can lose the reunion. Say that you've
+hung the twelve conkers above from the list for `--ruler 1`.
+
+1. Measure each string, from the bar to the top of its conker. The lengths needn't be marks on the ruler.
+2. Run the same command again, with those lengths. It takes up to 100 conkers.
+
+       tmp/main --frame 600 --angle 25 --cycle 40s --ruler 1 32 30 35 28 31 33 29 34 30 27 32 31 \
+         --tied 553,510,474,441,407,384,357,336.5,314,297,275,263
+
+3. Read WHAT TO RETIE, after the timetable. [Here is all of it](test/golden/retie/garden.txt).
+
+       Conker  Hung mm   Drift  Retied mm   Drift  Do
+            4      441  +0.198        441  +0.198  leave
+            5      407  +0.298        411  +0.156  lengthen by 4 mm
+
+       Retie 6 of 12 strings. The spread goes from 0.404 to 0.107 of a swing.
+       The row is then in tune.
+
+   A drift is the swings that a conker gains in a cycle, and the spread is the greatest drift less the
+   least. Under 1/8, the row is in tune. A drift that all share does no harm, so six strings are left,
+   though each is shorter than its cut, and the others are brought to match them. The reunion then goes
+   from lost to clear. If the list says that the row needs a finer ruler, its advice narrows the spread as
+   far as any choice does. A string that's marked `too low` always has to be shortened.
+4. Open conkers.svg. Below the timeline, "As hung" marks the conkers to retie, and "Retied" shows how
+   the row will swing afterward.
+5. Retie those six, then measure and run it again to check your knots.
+
+You can time the conkers and not measure them. Let each go from the planned angle, and time the number
+of swings, there and back, that the cutting list gives it: 26 for the first here, and 37 for the last. A
+perfect string takes just the cycle. In place of `--tied`, give the seconds, and the list turns each
+into a length:
+
+    --timed 39.83,39.731,39.869,39.729,39.607,39.85,39.616,39.859,39.615,39.616,39.458,39.673
+
+The advice is only as good as the measuring.
+- Time from a video. A stopwatch's 0.1 s is too coarse: it's up to 0.09 of a swing in this row, and the
+  whole spread has to be under 0.125.
+- Recount if a drift is near a whole swing, such as +0.9 or -1.1. Counting one swing too few or too many
+  looks just like that, and you'd be told to retie a good string.
 
 ## Wide releases
 The verdicts "clear", "ragged" and "lost" count only the rounding of the strings. Air shrinks wide
@@ -51,8 +96,13 @@ and the picture. Printing and drawing those is only tested.
   time in seconds is that fraction of the cycle, but for a float's rounding.
 - "In step" follows from the swing counts. A split lists every conker, and two share a group only if
   they're in step, and always if they are. "All" and "none" are true whenever they're given.
-- The list is printed only after the animation of the same plan has been saved. Apart from the help,
-  nothing else goes to standard output, and no run succeeds without printing its list.
+- Every retied length is above 0, is a whole number of ruler steps from the length as hung, and fits the
+  frame with its conker and that same clearance. The strings that are counted and marked to retie are
+  just those whose lengths change.
+- Unless a string is too low, retying never widens the spread, and a row whose spread is under 1/8 is left
+  alone. That the spread is worked out rightly is only tested.
+- The list is printed only after the animation of the same plan, and of the same retying, has been saved.
+  Apart from the help, nothing else goes to standard output, and no run succeeds without printing its list.
 
 ## What's only tested
 Most of these tests run on generated setups, whose frames, clearances, sizes, angles and cycles have
@@ -65,6 +115,14 @@ fractions. They have up to 20 conkers, on a frame of up to about 3 m.
   against the setup and the other columns. They also try a row of each size from 2 to 61.
 - The SVG. Tests read back that both panels swing the printed lengths, that each conker is on the end
   of its string and each ring on its ideal conker, and that the timeline matches the timetable.
+- That the strings to retie are the best choice. On rows of up to 6 conkers, it's compared with a slow
+  model that tries every set of strings to keep, and every length for the others.
+- That when the list says the row is then in tune, the retied reunion is clear and no pattern is lost.
+- That the row is tuned for the lengths that you typed, and that a timing gives the right length.
+- WHAT TO RETIE, whose every column is read back, and that "As hung" and "Retied" swing its lengths. The
+  rest of the list and the picture is the same with them as without.
+- That the picture's instructions can be read, and that a string that's far too low stays in its view. A
+  script checks those on a few rows of twelve in Chromium.
 - The warning's words, that the picture shows them above 30°, and that neither it nor the list does
   otherwise. A script checks on two rows in Chromium that they're whole and cover nothing.
 - The animation as it plays. A script steps one row through its patterns in Chromium, and checks where
