@@ -47,8 +47,6 @@ pub fn Tuning.new(take plan: Plan, take hung: List<Length>) -> Tuning {
     invariant is_outcome(plan, hung, best) and is_no_worse(best, first)
 
     for greatest in drifts {
-      invariant is_outcome(plan, hung, best) and is_no_worse(best, first)
-
       if greatest < least { continue }
       other = choose(plan, hung, drifts.map(drift => least <= drift <= greatest))
       if other.is_better_than(best) { best = other }
