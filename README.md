@@ -52,8 +52,8 @@ hung the twelve conkers above from the list for `--ruler 1`.
    A drift is the swings that a conker gains in a cycle, and the spread is the greatest drift less the
    least. Under 1/8, the row is in tune. A drift that all share does no harm, so six strings are left,
    though each is shorter than its cut, and the others are brought to match them. The reunion then goes
-   from lost to clear. If the list says that the row needs a finer ruler, its advice narrows the spread as
-   far as any choice does. A string that's marked `too low` always has to be shortened.
+   from lost to clear. If the list says that the row needs a finer ruler, its advice gives the smallest
+   spread that it found. A string that's marked `too low` always has to be shortened.
 4. Open conkers.svg. Below the timeline, "As hung" marks the conkers to retie, and "Retied" shows how
    the row will swing afterward.
 5. Retie those six, then measure and run it again to check your knots.
