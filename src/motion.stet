@@ -51,6 +51,8 @@ pub fn tied(plan: Plan, conker: Conker, string: Length) -> Swinger {
 
 // The swings that a conker gains in one cycle on this string. It's negative if the string is long.
 pub fn drift(plan: Plan, conker: Conker, string: Length) -> F64 {
+  proved require plan.conkers.has(conker)
+
   plan.setup.cycle.float_seconds() / tied(plan, conker, string).period - F64(conker.swings)
 }
 
