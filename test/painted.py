@@ -14,7 +14,6 @@ from screen import Screen
 
 GARDEN = "--frame 600 --angle 25 --cycle 40s 32 30 35 28 31 33 29 34 30 27 32 31"
 CROWD = "--frame 2000 --angle 90 --cycle 90s" + " 30" * 30
-TIED = "--ruler 1 --tied 553,510,474,441,1e12,384,357,336.5,3140,297,275,263"
 
 # Paints each frame's time, in microseconds, as the colors of the first two pixels. It also holds
 # each frame up, as a slow machine would, which pulls a browser's clocks further apart.
@@ -132,17 +131,17 @@ def check_plays_as_one_however_it_arrives(screen, arguments, piece_count):
     check_frame_shows_one_moment(screen)
 
 
-if not shutil.which("chromium"):
-    with open(os.environ["SKIP_FILE"], "w") as reason:
-        reason.write("Chromium isn't installed")
-    sys.exit(0)
+if __name__ == "__main__":
+    if not shutil.which("chromium"):
+        with open(os.environ["SKIP_FILE"], "w") as reason:
+            reason.write("Chromium isn't installed")
+        sys.exit(0)
 
-with Screen() as screen:
-    check_rings_show_no_drift_when_there_is_none(screen)
-    check_marker_keeps_time_with_the_row(screen)
-    check_nothing_vanishes_as_conkers_pass_under_the_bar(screen)
-    check_rows_start_together_when_one_arrives_late(screen)
-    for row in [f"--ruler 5 {GARDEN}", f"--ruler 25 {CROWD}"]:
-        for piece_count in [1, 20]:
-            check_plays_as_one_however_it_arrives(screen, row, piece_count)
-    check_plays_as_one_however_it_arrives(screen, f"{TIED} {GARDEN}", 20)
+    with Screen() as screen:
+        check_rings_show_no_drift_when_there_is_none(screen)
+        check_marker_keeps_time_with_the_row(screen)
+        check_nothing_vanishes_as_conkers_pass_under_the_bar(screen)
+        check_rows_start_together_when_one_arrives_late(screen)
+        for row in [f"--ruler 5 {GARDEN}", f"--ruler 25 {CROWD}"]:
+            for piece_count in [1, 20]:
+                check_plays_as_one_however_it_arrives(screen, row, piece_count)

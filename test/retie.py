@@ -1,11 +1,15 @@
 #!/usr/bin/env python3
-"""Checks in Chromium that what to retie can be read, and that no string spoils the picture."""
+"""Checks in Chromium that what to retie can be read, and that no string spoils the picture.
+
+It also checks that the panels as hung and as retied play in time with the others.
+"""
 import os
 import re
 import shutil
 import subprocess
 import sys
 
+from painted import PAUSE, check_plays_as_one_however_it_arrives
 from screen import Screen
 
 GARDEN = "--frame 600 --cycle 40s --ruler 1.5875 32 30 35 28 31 33 29 34 30 27 32 31"
@@ -13,14 +17,6 @@ NEAR = "553,510,474,441,{},384,357,336.5,314,297,275,263"
 
 # All twelve have to be retied, and the words for each are as long as they can be.
 LONGEST = ",".join(["999999999999.999999"] * 12)
-
-PAUSE = """
-for (const animation of document.getAnimations()) {
-  animation.pause();
-  animation.currentTime = %f;
-}
-await new Promise(painted => requestAnimationFrame(() => requestAnimationFrame(painted)));
-"""
 
 BOXES = """
 return [...document.querySelectorAll("%s")]
@@ -86,3 +82,6 @@ with Screen() as screen:
     check_instructions(screen, f"{GARDEN} --angle 90 --tied {LONGEST}", 12)
     for angle, length in [(25, 4070), (90, 700), (25, "1e12")]:
         check_low_string_stays_in_its_view(screen, angle, length)
+
+    low = "--ruler 1 --tied 553,510,474,441,1e12,384,357,336.5,3140,297,275,263"
+    check_plays_as_one_however_it_arrives(screen, f"{GARDEN} --angle 25 {low}", 20)
