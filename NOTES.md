@@ -1,9 +1,10 @@
 # Notes
 
 ## Open questions about the spec
-- With `--timed`, which lengths are "allowed"? We take any that `--tied` would: above 0 and at most
-  1e12 mm. So a timing that puts a conker too low, or even under the ground, is called `too low` and
-  retied, and isn't refused.
+- What should happen when a glued string is too low? Leaving it would break rule 8, and shortening it
+  would break rule 13. So we refuse: the command exits with 1 and names the first such conker. It prints
+  no list and saves nothing. Would you rather have a list that leaves it, with a warning? Rule 8 would
+  then need an exception.
 
 ## Rules that always hold
 1. With ideal strings, each conker makes exactly one more swing per cycle than the one before it.
@@ -21,6 +22,8 @@
     is lost.
 11. "As hung" and "Retied" swing precisely the printed lengths.
 12. `--tied` and `--timed` only add to the list and the picture. They change no swing count or cut.
+13. We're never told to retie a glued string.
+14. `--glued` changes no swing count or cut, and no length or drift as hung.
 
 ## Other rules
 - The frame's height is the drop from the bar to the ground. The clearance is the gap under a conker,
@@ -50,16 +53,22 @@
 - A row's spread is its greatest drift less its least, unrounded, and a whole swing counts in full. It's
   in tune when that's under 1/8. A verdict ignores whole swings, so a row that's out of tune can still
   have a clear reunion.
-- A choice keeps any set of the strings as hung, but none that's too low. Its aim is midway between the
-  least and greatest drift that it keeps, or 0 if it keeps none. Every other string moves by whole ruler
-  steps, perhaps none, to the length whose drift is nearest the aim, of those that are above 0 and keep
-  the clearance. A tie goes to the shorter.
+- A choice keeps any set of the strings as hung that has every glued one, and none that's too low. Its aim
+  is midway between the least and greatest drift that it keeps, or 0 if it keeps none. Every other string
+  moves by whole ruler steps, perhaps none, to the length whose drift is nearest the aim, of those that
+  are above 0 and keep the clearance. A tie goes to the shorter.
 - Of the choices that end in tune or, if none does, with the smallest spread, we take the one that moves
   the fewest strings, then the one whose aim is nearest 0, then the lower aim.
 - A timing has up to 3 decimal places. It gives a length to the nearest 0.01 mm, and the drift is that
   length's. If it gives no allowed length, the command exits with 1, and names the first such conker.
-- A mistake in `--tied` or `--timed` exits with 2, even if the row couldn't be hung either. A timing
-  above about 9e15 s can't be read, and counts as one.
+- A timing may give any length that `--tied` takes: above 0 and at most 1e12 mm. So one that puts a
+  conker too low, or even under the ground, is treated just as that length would be.
+- `--glued` goes with `--tied` or `--timed`. Each entry is a conker's number, in digits alone, and none
+  is repeated. If the option is given twice, only the last counts, as with the others.
+- A mistake in `--tied`, `--timed` or `--glued` exits with 2, even if the row couldn't be hung either. A
+  timing above about 9e15 s can't be read, and counts as one.
+- With `--glued`, a row that ends out of tune "stays out of tune with this ruler and these glued strings",
+  whichever of the two is to blame. The command still exits with 0.
 - WHAT TO RETIE comes after the timetable's notes, and before any warning.
 - In "As hung", each conker to retie has a yellow lane from above, and a line below with the list's words.
 - "As hung" and "Retied" are below the timeline, and share a scale. A string that's too low doesn't count
