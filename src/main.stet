@@ -1,11 +1,11 @@
 import cli
 import io
-import ./measures { Tied, Timed }
+import ./measures { NoSuchString, Tied, Timed }
 import ./picture/picture
 import ./plan { Plan, Refusal }
 import ./report
 import ./setup { Cycle, Diameters, Gap, Length, Release, Setup }
-import ./tuning { Tuning }
+import ./tuning { GluedTooLow, Tuning }
 
 // Plans a pendulum wave of conkers. Saves an animation of it, and prints the cutting list.
 data Options {
@@ -85,10 +85,13 @@ fn main() -> u8 {
   options = cli.read<Options>("conkers") catch e { return cli.report(e) }
   planned = Plan(options.setup()) catch e { return io.report(1, "conkers: {advice(e)}") }
   tuned = options.tuning(planned) catch e {
-    return io.report(
-      1,
-      "conkers: no string gives conker {e.number} that time. Check that it's for all of its swings",
-    )
+    problem: LogLine = match e {
+      NoSuchString(conker) =>
+        "no string gives conker {conker.number} that time. Check that it's for all of its swings"
+      GluedTooLow(conker) => "conker {conker.number} is glued, but hangs too low to keep the clearance. Check its measurement, or try a taller frame or a smaller clearance"
+    }
+
+    return io.report(1, "conkers: {problem}")
   }
 
   path: Path = options.svg?.path() else "conkers.svg"

@@ -85,3 +85,17 @@ pub fn hang(plan: Plan, knots: Knots) -> List<Length> {
     Length.of(length) else Length(0.000001)
   })
 }
+
+// Whether each string is glued. This repeats as the knots do.
+pub type Glue = List<Bool> where 1 <= it.size <= 20
+
+pub fn glued_positions(plan: Plan, glue: Glue) -> List<Int> {
+  List.filled_by(plan.conkers.size, at => at).filter(at => glue[at % glue.size])
+}
+
+// The same, without the strings that are too low, so that the row can be tuned.
+pub fn glued_clear_of_ground(plan: Plan, hung: [Length], glue: Glue) -> List<Int> {
+  given = plan.setup
+  glued_positions(plan, glue)
+    .filter(at => hung[at] + given.diameters[at] + given.clearance <= given.frame)
+}

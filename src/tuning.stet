@@ -9,6 +9,7 @@ pub type Tuning {
   pub readonly plan: Plan,
   pub readonly hung: List<Length>,
   pub readonly retied: List<Length>,
+  pub readonly glued: List<Int>,  // The positions of the strings that can't be retied.
 }
   claim @hung.size == @plan.conkers.size and @retied.size == @hung.size
   claim can_be_retied(@plan, @hung, @retied)
@@ -32,30 +33,41 @@ spec fn can_be_retied(plan: Plan, hung: [Length], retied: [Length]) -> Bool {
   }
 }
 
-pub fn Tuning.new(take plan: Plan, take hung: List<Length>) -> Tuning {
-  require hung.size == plan.conkers.size
-  claim result.plan == old plan and result.hung == old hung
+// Conkers are numbered from 1, as on the cutting list.
+pub data GluedTooLow { number: Int }
+
+pub fn Tuning.new(take plan: Plan, take hung: List<Length>, take glued: List<Int> = []) -> Tuning {
+  require hung.size == plan.conkers.size, glued.all(at => 0 <= at < hung.size)
+  claim if succeeds { result.plan == old plan and result.hung == old hung }
+
+  // Such a string can be neither left nor shortened, so there's no advice to give.
+  for at, conker in plan.conkers {
+    if glued.has(at) and is_too_low(plan, conker, hung[at]) { fail GluedTooLow { number: at + 1 } }
+  }
+
+  is_glued = List.filled_by(hung.size, at => glued.has(at))
 
   // The first choice keeps all that it can, and is only given up for a better one.
   var best = choose(plan, hung, List.filled(hung.size, true))
   spec first = best
 
   // Only the ends of what's kept set the aim. Moving a string between them can't narrow the spread,
-  // so it's enough to try each range of drifts, and then to keep nothing.
+  // so it's enough to try each range of drifts, and then to keep only what's glued.
   drifts = motion.drifts(plan, hung)
   for least in drifts {
     invariant is_outcome(plan, hung, best) and is_no_worse(best, first)
 
     for greatest in drifts {
       if greatest < least { continue }
-      other = choose(plan, hung, drifts.map(drift => least <= drift <= greatest))
+      is_picked = List.filled_by(hung.size, at => is_glued[at] or least <= drifts[at] <= greatest)
+      other = choose(plan, hung, is_picked)
       if other.is_better_than(best) { best = other }
     }
   }
 
-  afresh = choose(plan, hung, List.filled(hung.size, false))
+  afresh = choose(plan, hung, is_glued)
   if afresh.is_better_than(best) { best = afresh }
-  Tuning { plan, hung, retied: best.lengths }
+  Tuning { plan, hung, retied: best.lengths, glued }
 }
 
 // The positions of the strings to retie.

@@ -1,4 +1,4 @@
-import ./samples { Family, Knots, garden, hang }
+import ./samples { Family, Glue, Knots, garden, glued_clear_of_ground, glued_positions, hang }
 import ./setup { Mm, Setup }
 import ./timetable
 
@@ -33,13 +33,14 @@ fn least_and_greatest(row: [Hanging]) -> (F64, F64) {
   if row.is_empty() { (0.0, 0.0) } else { (in_order[0].drift, in_order[row.size - 1].drift) }
 }
 
-fn retie_by_model(plan: Plan, hung: [Length]) -> List<Length> {
+fn retie_by_model(plan: Plan, hung: [Length], glued: [Int] = []) -> List<Length> {
   positions = List.filled_by(hung.size, at => at)
   options = positions.map(at => every_hanging(plan, at, hung[at]))
   var outcomes = List<Outcome>()
   for set in 0..(1 << hung.size) {
     kept = positions.filter(at => ((set >> at) & 1) == 1)
     if kept.any(at => not keeps_clear(plan.setup, at, hung[at])) { continue }
+    if glued.any(at => not kept.has(at)) { continue }
 
     (low, high) = least_and_greatest(kept.map(at => hanging(plan, at, hung[at])))
     aim = (low + high) / 2.0
@@ -58,7 +59,8 @@ fn retie_by_model(plan: Plan, hung: [Length]) -> List<Length> {
     })
   }
 
-  smallest = outcomes.map(one => one.spread).min() else panic("keeping nothing is a choice")
+  smallest =
+    outcomes.map(one => one.spread).min() else panic("keeping only what's glued is a choice")
   considered = outcomes.filter(one => one.spread < 1.0 / 8.0 or one.spread == smallest)
   considered.sorted_by(one => (one.moves, one.aim.abs(), one.aim))[0].lengths
 }
@@ -82,6 +84,40 @@ test "so they are for every row of three twins near their marks" {
       List.filled_by(3, at => Length(plan.conkers[at].cut + ruler * (steps / 7.pow(at) % 7 - 3)))
     expect Tuning(plan, hung).retied == retie_by_model(plan, hung)
   }
+}
+
+test "with glue, they're the best of the choices that keep it" (
+  family: Family,
+  knots: Knots,
+  glue: Glue,
+) {
+  given = family.setup()
+  plan = Plan(Setup { ..given, diameters: copy given.diameters.first_items(6) }) catch _ { return }
+  hung = hang(plan, knots)
+  glued = glued_clear_of_ground(plan, hung, glue)
+  expect Tuning(plan, hung, glued).retied == retie_by_model(plan, hung, glued)
+}
+
+test "so they are for every way to glue three twins near their marks" {
+  ruler = each(Length(2), 10, 100)
+  plan = Plan(Setup { ..garden(), diameters: [30, 30, 30], ruler })
+  glue: Glue = [each(false, true), each(false, true), each(false, true)]
+  for steps in 0..5 * 5 * 5 {
+    hung =
+      List.filled_by(3, at => Length(plan.conkers[at].cut + ruler * (steps / 5.pow(at) % 5 - 2)))
+    glued = glued_clear_of_ground(plan, hung, glue)
+    expect Tuning(plan, hung, glued).retied == retie_by_model(plan, hung, glued)
+  }
+}
+
+test "a glued string may just keep the clearance, but is refused if it's any longer" {
+  plan = Plan(garden())
+  var hung = plan.cuts()
+  hung[1] = 560
+  expect Tuning(plan, hung, [1]).retied[1] == 560
+  hung[1] = 560.000001
+  expect Tuning(plan, hung, [1]) fails GluedTooLow { number: 2 }
+  expect Tuning(plan, hung, [0, 2]).moved() == [1]
 }
 
 test "of two lengths that are equally near the aim, the shorter is taken" {
@@ -134,6 +170,7 @@ fn check_no_harm(tuning: Tuning) {
   plan = tuning.plan
   positions = List.filled_by(plan.conkers.size, at => at)
   expect positions.all(at => keeps_clear(plan.setup, at, tuning.retied[at]))
+  expect tuning.glued.all(at => tuning.retied[at] == tuning.hung[at])
 
   (before, after) = (spread(plan, tuning.hung), spread(plan, tuning.retied))
   if positions.all(at => keeps_clear(plan.setup, at, tuning.hung[at])) {
@@ -153,6 +190,24 @@ test "retying does no harm, and neither does retying again" (family: Family, kno
   tuning = Tuning(plan, hang(plan, knots))
   check_no_harm(tuning)
   check_no_harm(Tuning(plan, tuning.retied))
+}
+
+test "a glued row is retied without harm, or its first glued string that's too low is named" (
+  family: Family,
+  knots: Knots,
+  glue: Glue,
+) {
+  plan = Plan(family.setup()) catch _ { return }
+  (hung, glued) = (hang(plan, knots), glued_positions(plan, glue))
+  if glued.first_where(at => not keeps_clear(plan.setup, at, hung[at])) is some(low) {
+    expect Tuning(plan, hung, glued.reversed()) fails GluedTooLow(named) and named.number == low + 1
+  }
+
+  sound = glued_clear_of_ground(plan, hung, glue)
+  tuning = Tuning(plan, hung, sound)
+  expect tuning.glued == sound
+  check_no_harm(tuning)
+  check_no_harm(Tuning(plan, tuning.retied, glued))
 }
 
 test "any lengths at all are retied without harm" (given: Setup, lengths: [Length; 5]) {
