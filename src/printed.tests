@@ -77,7 +77,11 @@ pub fn spreads(report: Str) -> (F64, F64) {
 }
 
 // For each pattern, its fraction, its name, and its verdicts as hung and as retied.
-pub fn retied_verdicts(report: Str) -> List<List<Text>> { rows_under(report, "in tune.\n") }
+pub fn retied_verdicts(report: Str) -> List<List<Text>> {
+  (_, some(rest)) =
+    report.cut_text(" of a swing.\nThe row ") else panic("the list says how it ends")
+  rows_under(rest, ".\n")
+}
 
 // A table's cells, without its column names. Cells are two spaces or more apart.
 fn rows_under(report: Str, heading: Str) -> List<List<Text>> {

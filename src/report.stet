@@ -110,7 +110,14 @@ fn instructions(tuned: Tuning) -> Text {
 fn outcome(tuned: Tuning) -> Text {
   before = spread(tuned.plan, tuned.hung)
   after = spread(tuned.plan, tuned.retied)
-  ending = if is_in_tune(after) { "is then in tune" } else { "needs a finer ruler to be in tune" }
+  ending = if is_in_tune(after) {
+    "is then in tune"
+  } else if tuned.glued.is_empty() {
+    "needs a finer ruler to be in tune"
+  } else {
+    "stays out of tune with this ruler and these glued strings"
+  }
+
   "Retie {tuned.moved().size} of {tuned.hung.size} strings. "
     + "The spread goes from {before.to_fixed(3)} to {after.to_fixed(3)} of a swing.\n"
     + "The row {ending}.\n"

@@ -1,7 +1,7 @@
 // These tests judge the report by what it prints and what the family gave, and not by the plan.
 import ./newton
 import ./printed { Announcement, Cut, Retie }
-import ./samples { Family, Knots, garden, hang }
+import ./samples { Family, Glue, Knots, garden, glued_clear_of_ground, hang }
 import ./setup { Length, Mm, Setup }
 
 // How far a number can move when it's printed to this many places.
@@ -118,9 +118,13 @@ test "a row of any size prints its whole timetable, with the right groups and se
     == timetable.events(plan).map(event => (event.at.numerator, event.at.denominator))
 }
 
-fn check_instruction(given: Setup, size: Mm, row: Retie) {
+fn check_instruction(given: Setup, size: Mm, row: Retie, is_glued: Bool) {
   room = given.frame - given.clearance - size
   expect 0 < row.retied <= room and (row.retied - row.hung) % given.ruler == 0
+  if is_glued {
+    expect row.retied == row.hung and row.instruction == "leave, glued"
+    return
+  }
 
   change = (row.retied - row.hung).abs().text().without_trailing_zeros()
   verb = if row.retied < row.hung { "shorten" } else { "lengthen" }
@@ -149,18 +153,14 @@ fn check_row(given: Setup, report: Str, cuts: [Cut], row_spread: F64, verdict_co
   }
 }
 
-test "what to retie follows from the lengths as hung" (family: Family, knots: Knots) {
-  given = family.setup()
-  plan = Plan(given) catch _ { return }
-  hung = hang(plan, knots)
-  report = text(plan, Tuning(plan, hung))
+fn check_what_to_retie(given: Setup, hung: [Length], glued: [Int], report: Str) {
   reties = printed.reties(report)
   expect reties.map(row => (row.number, row.hung))
     == List.filled_by(hung.size, at => (at + 1, Mm(hung[at])))
 
   var as_hung = List<Cut>(), retied = List<Cut>()
   for at, row in printed.cutting_list(report) {
-    check_instruction(given, row.size, reties[at])
+    check_instruction(given, row.size, reties[at], glued.has(at))
     as_hung.push(Cut { ..row, cut: reties[at].hung, drift: reties[at].hung_drift })
     retied.push(Cut { ..row, cut: reties[at].retied, drift: reties[at].drift })
   }
@@ -169,14 +169,42 @@ test "what to retie follows from the lengths as hung" (family: Family, knots: Kn
   check_row(given, report, as_hung, before, 2)
   check_row(given, report, retied, after, 3)
 
-  moves = reties.count(row => row.instruction != "leave")
+  moves = reties.count(row => not row.instruction.starts_with("leave"))
   expect report.contains("\nRetie {moves} of {hung.size} strings. ")
   if report.contains("\nThe row is then in tune.\n") {
     judged = printed.retied_verdicts(report).map(row => row[3])
     expect after <= 0.125 and judged.last() == "clear" and not judged.has("lost")
   } else {
-    expect after >= 0.125 and report.contains("\nThe row needs a finer ruler to be in tune.\n")
+    ending = if glued.is_empty() {
+      "The row needs a finer ruler to be in tune."
+    } else {
+      "The row stays out of tune with this ruler and these glued strings."
+    }
+
+    expect after >= 0.125 and report.contains("\n{ending}\n")
   }
+}
+
+test "what to retie follows from the lengths as hung" (family: Family, knots: Knots) {
+  plan = Plan(family.setup()) catch _ { return }
+  hung = hang(plan, knots)
+  check_what_to_retie(family.setup(), hung, [], text(plan, Tuning(plan, hung)))
+}
+
+test "so it does with glue, which changes no cut and nothing as hung" (
+  family: Family,
+  knots: Knots,
+  glue: Glue,
+) {
+  plan = Plan(family.setup()) catch _ { return }
+  hung = hang(plan, knots)
+  glued = glued_clear_of_ground(plan, hung, glue)
+  (report, unglued) = (text(plan, Tuning(plan, hung, glued)), text(plan, Tuning(plan, hung)))
+  check_what_to_retie(family.setup(), hung, glued, report)
+
+  expect report.cut_text("WHAT TO RETIE").0 == unglued.cut_text("WHAT TO RETIE").0
+  expect printed.reties(report).map(row => (row.hung, row.hung_drift))
+    == printed.reties(unglued).map(row => (row.hung, row.hung_drift))
 }
 
 test "what to retie is added before any warning, and changes nothing else" (

@@ -81,6 +81,8 @@ pub fn Tuning.moved(self) -> List<Int> {
 
 // What to do to one conker's string, in the words of the list and the picture.
 pub fn Tuning.instruction(self, at: Int) -> Text {
+  if @glued.has(at) { return "leave, glued" }
+
   (now, wanted) = (@hung[at], @retied[at])
   if wanted == now { return "leave" }
   if wanted > now { return "lengthen by {exact_text(wanted - now)} mm" }

@@ -1,7 +1,7 @@
 import ../newton
 import ../printed
 import ../report
-import ../samples { Family, Knots, garden, hang }
+import ../samples { Family, Glue, Knots, garden, glued_clear_of_ground, hang }
 import ../setup { Mm, Setup }
 import ./drawn { fields, numbers }
 
@@ -21,13 +21,8 @@ fn periods(shown: Str, class: Str) -> List<F64> {
   numbers(shown, "class=\"{class}\" style=\"animation-duration: ", "s")
 }
 
-test "the tuned panels swing the printed lengths, beside the ideal rings" (
-  family: Family,
-  knots: Knots,
-) {
-  given = family.setup()
-  plan = Plan(given) catch _ { return }
-  tuned = Tuning(plan, hang(plan, knots))
+fn check_swings_printed_lengths(tuned: Tuning) {
+  (plan, given) = (tuned.plan, tuned.plan.setup)
   picture = svg(plan, tuned)
   reties = printed.reties(report.text(plan, tuned))
   ideal = panel_in(picture, "ideal")
@@ -51,6 +46,14 @@ test "the tuned panels swing the printed lengths, beside the ideal rings" (
       expect from_above[2 * at] == from_end[at] and from_above[2 * at + 1] == period
     }
   }
+}
+
+test "the tuned panels swing the printed lengths, beside the ideal rings" (
+  family: Family,
+  knots: Knots,
+) {
+  plan = Plan(family.setup()) catch _ { return }
+  check_swings_printed_lengths(Tuning(plan, hang(plan, knots)))
 }
 
 test "the tuned panels are added before all is let go, and change nothing else" (
@@ -97,15 +100,11 @@ test "a string that's far too low shrinks nothing" {
   expect numbers(as_hung, "--reach: ", "px")[..9] == numbers(rounded, "--reach: ", "px")[..9]
 }
 
-test "only \"As hung\" marks the conkers to retie, with the list's words" (
-  family: Family,
-  knots: Knots,
-) {
-  plan = Plan(family.setup()) catch _ { return }
-  tuned = Tuning(plan, hang(plan, knots))
+fn check_marks(tuned: Tuning) {
+  plan = tuned.plan
   picture = svg(plan, tuned)
   reties = printed.reties(report.text(plan, tuned))
-  to_retie = reties.filter(line => line.instruction != "leave")
+  to_retie = reties.filter(line => not line.instruction.starts_with("leave"))
   as_hung = panel_in(picture, "hung")
   expect fields(as_hung, ">Conker ", "<")
     == to_retie.map(line => "{line.number}: {line.instruction}")
@@ -114,4 +113,20 @@ test "only \"As hung\" marks the conkers to retie, with the list's words" (
   expect numbers(as_hung, `class="lane" transform="translate(`, ")")
     == to_retie.map(line => places[line.number - 1])
   expect picture.count(`"lane"`) == to_retie.size and picture.count(">Conker ") == to_retie.size
+}
+
+test "only \"As hung\" marks the conkers to retie, with the list's words" (
+  family: Family,
+  knots: Knots,
+) {
+  plan = Plan(family.setup()) catch _ { return }
+  check_marks(Tuning(plan, hang(plan, knots)))
+}
+
+test "with glue, the picture still follows the list" (family: Family, knots: Knots, glue: Glue) {
+  plan = Plan(family.setup()) catch _ { return }
+  hung = hang(plan, knots)
+  tuned = Tuning(plan, hung, glued_clear_of_ground(plan, hung, glue))
+  check_swings_printed_lengths(tuned)
+  check_marks(tuned)
 }
