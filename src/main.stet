@@ -1,6 +1,6 @@
 import cli
 import io
-import ./measures { NoSuchString, Tied, Timed }
+import ./measures { Glued, NoSuchString, Tied, Timed }
 import ./picture/picture
 import ./plan { Plan, Refusal }
 import ./report
@@ -18,12 +18,20 @@ data Options {
   svg: cli.File?,        // where to save the animation (conkers.svg by default)
   tied: Tied?,           // each string's length as hung, to be told which ones to retie
   timed: Timed?,         // or else the seconds that each conker took for its listed swings
+  glued: Glued?,         // with --tied or --timed, the conkers whose strings can't be retied
 }
   where tied is none or timed is none, "--tied and --timed can't be used together",
     tied is none or diameters.size <= 100, "--tied takes at most 100 conkers",
     timed is none or diameters.size <= 100, "--timed takes at most 100 conkers",
     tied is none or tied?.lengths.size == diameters.size, "--tied needs one length per conker",
-    timed is none or timed?.timings.size == diameters.size, "--timed needs one time per conker"
+    timed is none or timed?.timings.size == diameters.size, "--timed needs one time per conker",
+    glued is none or tied is not none or timed is not none, "--glued needs --tied or --timed",
+    is_in_row(glued, diameters.size), "--glued takes numbers from 1 to the count of conkers"
+
+fn is_in_row(glued: Glued?, count: Int) -> Bool {
+  some(given) = glued else return true
+  given.numbers.all(number => 1 <= number <= count)
+}
 
 Options is cli.Cli {
   diameters as "DIAMETER",
@@ -33,7 +41,8 @@ Options is cli.Cli {
   ruler as "--ruler MM",
   clearance as "--clearance MM",
   tied as "--tied MM,MM,...",
-  timed as "--timed S,S,..."
+  timed as "--timed S,S,...",
+  glued as "--glued N,N,..."
 }
 
 fn Options.setup(self) -> Setup {
@@ -49,8 +58,9 @@ fn Options.setup(self) -> Setup {
 
 // What to retie, if the row was measured.
 fn Options.tuning(self, planned: Plan) -> Tuning? {
-  if @tied is some(tied) { return Tuning(planned, tied.lengths) }
-  Tuning(planned, (try @timed).lengths(planned))
+  glued = @glued.map(given => given.numbers.map(number => number - 1)) else []
+  if @tied is some(tied) { return Tuning(planned, tied.lengths, glued) }
+  Tuning(planned, (try @timed).lengths(planned), glued)
 }
 
 fn advice(refusal: Refusal) -> LogLine {

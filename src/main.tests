@@ -342,3 +342,73 @@ test "the saved animation shows the row that was measured" with scenarios {
       == "524 475 428 394 524.84 464.82 430.46 405.05 524.84 475.82 430.46 395.05"
   })
 }
+
+const twins = "--frame 600 --angle 20 --cycle 30s --ruler 1 30 30 30 30"
+const tied_twins = "{twins} --tied 538,478,448,405"
+
+test "the report for a row with glued strings" with scenarios {
+  (name, options, glued) = each(
+    ("glued_garden", "{garden} --tied 553,510,474,441,407,384,357,336.5,314,297,275,263", "9,7"),
+    ("glued_timed", "{twins} --timed 30.01,29.98,29.55,30.02", "3"),
+    ("glued_out_of_tune", "{tied_twins}", "1,2"),
+    (
+      "all_glued",
+      "--frame 600 --angle 35 --cycle 30s --ruler 1 30 28 33 --tied 519,471,425",
+      "3,1,2",
+    ),
+  )
+
+  check_retie_report(name, "{options} --glued {glued}")
+}
+
+test "the saved animation keeps a glued string, and marks only the others" with scenarios {
+  with_tool(() => {
+    expect run_command("{twins} --timed 30.01,29.98,29.55,30.02 --glued 3").exit_code == 0
+    svg = read_file("conkers.svg") else panic("a run that succeeds saves its animation")
+    expect fields(svg, `class="string" y2="`, `"`)[8..].join(" ")
+      == "535.64 483.42 426.16 401.55 517.64 468.42 426.16 389.55"
+    expect fields(svg, ">Conker ", "<")
+      == ["1: shorten by 18 mm", "2: shorten by 15 mm", "4: shorten by 12 mm"]
+  })
+}
+
+test "glue without lengths or times exits with 2" with scenarios {
+  check_refused("{twins} --glued 2", 2, "--glued needs --tied or --timed (see --help)")
+}
+
+test "a glued entry that's empty, repeated or not a whole number exits with 2" with scenarios {
+  entries =
+    each("", ",", "1,", ",1", "1,,2", "2,2", "2,1,02", "x", "1.5", "-1", "99999999999999999999")
+  check_refused(
+    "{tied_twins} --glued={entries}",
+    2,
+    "--glued has to be conkers' numbers from the list, with commas between them and none repeated "
+      + "(see --help)",
+  )
+}
+
+test "glue on a conker that isn't in the row exits with 2, even if the row can't be hung"
+    with scenarios {
+  check_refused(
+    "{tied_twins} --frame {each(600, 20)} --glued {each("0", "5", "1,5", "0,4")}",
+    2,
+    "--glued takes numbers from 1 to the count of conkers (see --help)",
+  )
+}
+
+test "a glued string that's too low exits with 1, and the first such conker is named"
+    with scenarios {
+  measured = each("--tied 561,560,560.000001,900", "--timed 32,30,40,50")
+  check_refused(
+    "{twins} {measured} --glued 4,3,2",
+    1,
+    "conker 3 is glued, but hangs too low to keep the clearance. Check its measurement, or try a "
+      + "taller frame or a smaller clearance",
+  )
+}
+
+test "the help has --glued" with scenarios {
+  with_tool(() => {
+    expect run_command("--help").stdout.contains("\n  --glued N,N,...  ")
+  })
+}

@@ -1,4 +1,4 @@
-// What the family measured of the row that they hung, with one number for each conker.
+// What the family tells us of the row that they hung: a measure for each conker, and any glue.
 import ./pendulum
 import ./plan { Conker, Plan }
 import ./setup { Length, Mm }
@@ -37,6 +37,28 @@ pub Timed is FromText {
     var timings = List<Timing>()
     for number in text.split(',') { timings.push(try Timing.of(try Seconds.read(number))) }
     Timed { timings }
+  }
+}
+
+// The numbers of the conkers whose strings are glued, as in "9,7".
+pub data Glued { numbers: List<Int> }
+
+pub Glued is Shown {
+  fn text(self) -> Text { @numbers.map(number => "{number}").join(",") }
+}
+
+pub Glued is FromText {
+  misfit = "has to be conkers' numbers from the list, with commas between them and none repeated"
+
+  fn read(text: Str) -> Glued? {
+    var numbers = List<Int>()
+    for digits in text.split(',') {
+      number = try Int.of(try digits.parse_digits(10))
+      if numbers.has(number) { return none }
+      numbers.push(number)
+    }
+
+    Glued { numbers }
   }
 }
 

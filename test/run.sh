@@ -28,6 +28,14 @@ for measured in "--tied $(seq -s, 301 400)" "--timed $(seq -s, 101 200)"; do
   "$PROGRAM" $row $measured > list.txt
   grep -q '^The row is then in tune.$' list.txt
   test "$(grep -c 'class="string" y2=' conkers.svg)" = 400
+
+  # The others can be shortened to match the first string, but a row that's all glued stays as it is.
+  "$PROGRAM" $row $measured --glued 1 > list.txt
+  grep -q '^ *1 .* leave, glued$' list.txt
+  grep -q '^The row is then in tune.$' list.txt
+  "$PROGRAM" $row $measured --glued "$(seq -s, 100)" > list.txt
+  test "$(grep -c 'leave, glued$' list.txt)" = 100
+  grep -q '^The row stays out of tune with this ruler and these glued strings.$' list.txt
 done
 
 # The ends of every range leave no broken numbers in the list or the picture.
