@@ -58,6 +58,11 @@ fn Options.setup(self) -> Setup {
 
 // What to retie, if the row was measured.
 fn Options.tuning(self, planned: Plan) -> Tuning? {
+  // No conker that --glued names has its string changed.
+  claim if succeeds and result is some(tuned) and @glued is some(given) {
+    every number in given.numbers { tuned.retied[number - 1] == tuned.hung[number - 1] }
+  }
+
   glued = @glued.map(given => given.numbers.map(number => number - 1)) else []
   if @tied is some(tied) { return Tuning(planned, tied.lengths, glued) }
   Tuning(planned, (try @timed).lengths(planned), glued)

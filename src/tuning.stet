@@ -13,6 +13,8 @@ pub type Tuning {
 }
   claim @hung.size == @plan.conkers.size and @retied.size == @hung.size
   claim can_be_retied(@plan, @hung, @retied)
+  // A glued string ends just as it's hung.
+  claim every at in @glued { 0 <= at < @hung.size and @retied[at] == @hung[at] }
   // Unless a string is too low, the spread never widens, and a row that's in tune is left alone.
   claim if none_is_too_low(@plan, @hung) { not (spread(@plan, @retied) > spread(@plan, @hung)) }
   claim if none_is_too_low(@plan, @hung) and spread(@plan, @hung) < 0.125 { @retied == @hung }
@@ -33,12 +35,25 @@ spec fn can_be_retied(plan: Plan, hung: [Length], retied: [Length]) -> Bool {
   }
 }
 
+spec fn keeps(hung: [Length], is_kept: [Bool], retied: [Length]) -> Bool {
+  is_kept.size == hung.size and retied.size == hung.size and every at, length in hung {
+    if is_kept[at] { retied[at] == length }
+  }
+}
+
 // Conkers are numbered from 1, as on the cutting list.
 pub data GluedTooLow { number: Int }
 
 pub fn Tuning.new(take plan: Plan, take hung: List<Length>, take glued: List<Int> = []) -> Tuning {
   require hung.size == plan.conkers.size, glued.all(at => 0 <= at < hung.size)
-  claim if succeeds { result.plan == old plan and result.hung == old hung }
+  claim if succeeds {
+    result.plan == old plan and result.hung == old hung and result.glued == old glued
+  }
+
+  // A row is refused if a glued string is too low, and for nothing else.
+  claim succeeds == every at in old glued {
+    clears_ground(old plan, (old plan).conkers[at], (old hung)[at])
+  }
 
   // Such a string can be neither left nor shortened, so there's no advice to give.
   for at, conker in plan.conkers {
@@ -56,6 +71,7 @@ pub fn Tuning.new(take plan: Plan, take hung: List<Length>, take glued: List<Int
   drifts = motion.drifts(plan, hung)
   for least in drifts {
     invariant is_outcome(plan, hung, best) and is_no_worse(best, first)
+    invariant keeps(hung, is_glued, best.lengths)
 
     for greatest in drifts {
       if greatest < least { continue }
@@ -142,6 +158,11 @@ fn choose(plan: Plan, hung: [Length], is_picked: [Bool]) -> Choice {
   require hung.size == plan.conkers.size, is_picked.size == hung.size
   claim is_outcome(plan, hung, result)
   claim if none_is_too_low(plan, hung) and not is_picked.has(false) { result.lengths == hung }
+  claim every at, length in hung {
+    if is_picked[at] and clears_ground(plan, plan.conkers[at], length) {
+      result.lengths[at] == length
+    }
+  }
 
   is_kept = List.filled_by(
     hung.size,
