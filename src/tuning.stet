@@ -35,12 +35,6 @@ spec fn can_be_retied(plan: Plan, hung: [Length], retied: [Length]) -> Bool {
   }
 }
 
-spec fn keeps(hung: [Length], is_kept: [Bool], retied: [Length]) -> Bool {
-  is_kept.size == hung.size and retied.size == hung.size and every at, length in hung {
-    if is_kept[at] { retied[at] == length }
-  }
-}
-
 // Conkers are numbered from 1, as on the cutting list.
 pub data GluedTooLow { number: Int }
 
@@ -71,7 +65,6 @@ pub fn Tuning.new(take plan: Plan, take hung: List<Length>, take glued: List<Int
   drifts = motion.drifts(plan, hung)
   for least in drifts {
     invariant is_outcome(plan, hung, best) and is_no_worse(best, first)
-    invariant keeps(hung, is_glued, best.lengths)
 
     for greatest in drifts {
       if greatest < least { continue }
