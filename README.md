@@ -25,9 +25,10 @@ cutting buys. [test/golden/garden.txt](test/golden/garden.txt) is the list for t
 | `--svg FILE` | Where to save the animation, conkers.svg by default. An old one is replaced |
 | `--tied MM,MM,...` | Each string's length as hung, in order, to be told what to retie |
 | `--timed S,S,...` | Or else the seconds, to 3 places at most, that each conker took for its listed Swings |
+| `--glued N,N,...` | With `--tied` or `--timed`, the numbers of the conkers whose strings can't be retied |
 
-It exits with 1 if the row can't be hung or no string gives a timing, 2 for a wrong argument, and 3 if
-it can't write its output.
+It exits with 1 if the row can't be hung, no string gives a timing or a glued string is too low, 2 for a
+wrong argument, and 3 if it can't write its output.
 The physics has no air, and weightless strings. [NOTES.md](NOTES.md) has the other choices.
 
 ## Tune the row
@@ -71,6 +72,25 @@ The advice is only as good as the measuring.
 - Recount if a drift is near a whole swing, such as +0.9 or -1.1. Counting one swing too few or too many
   looks just like that, and you'd be told to retie a good string.
 
+## Glued strings
+If you've fixed some knots with glue, give those conkers' numbers, in any order. Their strings are left
+as hung, and the others are tuned to match. Say that 7 and 9 are glued in the row above:
+
+    tmp/main --frame 600 --angle 25 --cycle 40s --ruler 1 32 30 35 28 31 33 29 34 30 27 32 31 \
+      --tied 553,510,474,441,407,384,357,336.5,314,297,275,263 --glued 9,7
+
+    Conker  Hung mm   Drift  Retied mm   Drift  Do
+         7      357  +0.310        357  +0.310  leave, glued
+         8    336.5  +0.117      332.5  +0.306  shorten by 4 mm
+         9      314  +0.330        314  +0.330  leave, glued
+
+[The whole list](test/golden/retie/glued_garden.txt) now has seven strings to retie, and not six.
+- If no choice brings the row into tune, the list says that it stays out of tune with this ruler and these
+  glued strings, and its advice gives the smallest spread that it found.
+- A glued string that's too low can't be shortened to keep the clearance. So the command names that conker
+  and exits with 1, with no list or picture. A taller frame or a smaller clearance may make room for it.
+  Either can change the listed Swings, so check those before you reuse any timings.
+
 ## Wide releases
 The verdicts "clear", "ragged" and "lost" count only the rounding of the strings. Air shrinks wide
 swings, so real patterns may be more ragged than that. When the angle is above 30°, the list and the
@@ -101,6 +121,9 @@ and the picture. Printing and drawing those is only tested.
   just those whose lengths change.
 - Unless a string is too low, retying never widens the spread, and a row whose spread is under 1/8 is left
   alone. That the spread is worked out rightly is only tested.
+- A string that `--glued` names keeps its length as hung, so it's never counted or marked to retie. Glue
+  changes no swing count or cut, and no length that's given as hung. The choice of what to retie refuses a
+  row if a glued string is too low, and for nothing else.
 - The list is printed only after the animation of the same plan, and of the same retying, has been saved.
   Apart from the help, nothing else goes to standard output, and no run succeeds without printing its list.
 
@@ -115,10 +138,12 @@ fractions. They have up to 20 conkers, on a frame of up to about 3 m.
   against the setup and the other columns. They also try a row of each size from 2 to 61.
 - The SVG. Tests read back that both panels swing the printed lengths, that each conker is on the end
   of its string and each ring on its ideal conker, and that the timeline matches the timetable.
-- That the strings to retie are the best choice. On rows of up to 6 conkers, it's compared with a slow
-  model that tries every set of strings to keep, and every length for the others.
+- That the strings to retie are the best choice, with glue or without. On rows of up to 6 conkers, it's
+  compared with a slow model that tries every set of strings to keep, and every length for the others.
 - That when the list says the row is then in tune, the retied reunion is clear and no pattern is lost.
 - That the row is tuned for the lengths that you typed, and that a timing gives the right length.
+- That `--glued` is read as you typed it, that a refusal names the right conker, that the list says
+  `leave, glued` for just those strings, and that it prints the same drifts as hung as without glue.
 - WHAT TO RETIE, whose every column is read back, and that "As hung" and "Retied" swing its lengths. The
   rest of the list and the picture is the same with them as without.
 - That the picture's instructions can be read, and that a string that's far too low stays in its view. A
