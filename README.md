@@ -121,9 +121,9 @@ and the picture. Printing and drawing those is only tested.
   just those whose lengths change.
 - Unless a string is too low, retying never widens the spread, and a row whose spread is under 1/8 is left
   alone. That the spread is worked out rightly is only tested.
-- A string that `--glued` names keeps its length as hung, so it's never counted or marked to retie. Glue
-  changes no swing count or cut, and no length that's given as hung. The choice of what to retie refuses a
-  row if a glued string is too low, and for nothing else.
+- A string that `--glued` names keeps its length as hung, so it's never counted or marked to retie.
+- Choosing what to retie, with glue or without, changes no swing count, cut or length as hung that it's
+  handed. It refuses a row if a glued string is too low, and for nothing else.
 - The list is printed only after the animation of the same plan, and of the same retying, has been saved.
   Apart from the help, nothing else goes to standard output, and no run succeeds without printing its list.
 
