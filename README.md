@@ -98,32 +98,44 @@ picture both warn of it, and the command still exits with 0. That limit is a rul
 rough simulation with assumed weights.
 
 ## What's proved
-These hold for every row that is planned. Most proofs stop at the numbers that are handed to the list
-and the picture. Printing and drawing those is only tested.
+These hold for every row that is planned. The proofs are about the numbers behind the list and the
+picture. Unless a rule says otherwise, reading what you type, and printing and drawing the answers, are
+only tested. So is the physics, which turns a length into the time of a swing, and back.
+
+The cutting list:
 - The row has all of your conkers, in order, and each is given exactly one more swing than the last.
-- Every string, ideal or rounded, fits the frame with its conker and the clearance. That is checked
-  for each string as the row is chosen, and the search is proved to end on a row that isn't too long.
+- Every string, ideal or rounded, fits the frame with its conker and the clearance. Each is checked as
+  the row is chosen, and the search never settles on a row with a string that's too long.
 - The list has a line that gives that same clearance. How its digits are written is only tested.
-- A warning is called for above 30°, and at no other angle, and the list then ends with it.
 - Every length to cut is a mark on the ruler, within half a step of the ideal length. A tie goes to
   the longer mark.
-- An ideal conker's period is the cycle over its swings, and its length is the one that the physics
-  solves for that period. A rounded conker has the length to cut, and the period that the physics
-  gives for that length. That the physics is right is only tested.
-- The timetable has the release, the reunion and every snake and split that NOTES.md calls for,
-  once each and in order, and nothing else.
+- An ideal string has the length that the physics gives for its swings in one cycle. A rounded string
+  has the length to cut, and swings at the pace that the physics gives for that length.
+- Above 30°, the list ends with a warning. That the picture has it too, and that neither has it at 30°
+  or less, is only tested.
+
+The timetable, for ideal strings:
+- It has the release, the reunion and every snake and split that NOTES.md calls for, once each and in
+  order, and nothing else.
 - At each announced fraction of the cycle, the swing counts put the row in just that pattern. Its
-  time in seconds is that fraction of the cycle, but for a float's rounding.
-- "In step" follows from the swing counts. A split lists every conker, and two share a group only if
-  they're in step, and always if they are. "All" and "none" are true whenever they're given.
+  time in seconds is that fraction of the cycle, but for a tiny rounding error.
+- Under "In step", a split lists every conker, and two share a group just when they're in step. "All"
+  and "none" are true whenever they're given.
+
+Retying:
 - Every retied length is above 0, is a whole number of ruler steps from the length as hung, and fits the
-  frame with its conker and that same clearance. The strings that are counted and marked to retie are
-  just those whose lengths change.
+  frame with its conker and the clearance.
+- The strings to retie are just those whose lengths change. The words under "Do", and the picture's
+  marks, are only tested.
 - Unless a string is too low, retying never widens the spread, and a row whose spread is under 1/8 is left
-  alone. That the spread is worked out rightly is only tested.
-- A string that `--glued` names keeps its length as hung, so it's never counted or marked to retie.
-- Choosing what to retie, with glue or without, changes no swing count, cut or length as hung that it's
-  handed. It refuses a row if a glued string is too low, and for nothing else.
+  alone. That the spread is worked out rightly, and that retying narrows it, are only tested.
+- A string that `--glued` names keeps its length, so it's never one of the strings to retie. Name them
+  all in one `--glued`: if you give the option twice, only the last counts.
+- Choosing what to retie changes no swing count, cut or length as hung, with glue or without.
+- Once the lengths as hung are known, you're refused advice only if a glued string is too low, and always
+  if one is.
+
+The output:
 - The list is printed only after the animation of the same plan, and of the same retying, has been saved.
   Apart from the help, nothing else goes to standard output, and no run succeeds without printing its list.
 
