@@ -40,3 +40,44 @@ Each of these follows a ticket or NOTES.md, but could hurt a family. The worst i
    `--frame 600 --angle 25 --cycle 40s --ruler 1 32 30 35 --timed 40.04,40,40 --glued 1` is refused too.
    With `--frame 650`, the Swings change, and it calls that 559.02 mm string 605.97 mm. With `--frame 700`,
    it's refused again. Should the message carry that caution?
+
+## 2027-01-08, at ee83e3c
+No bug found. This second look went where the one above didn't.
+
+### What I tried
+- 4,800 random rows of 10 to 100 conkers, tied or timed, against separate physics. The ideal lengths, the
+  timetable, its groups and scatters, the drifts as hung and as retied, and every verdict agreed. Each row
+  that was promised to be in tune needed nothing more when I retied it as told and ran it again.
+- 41,000 runs with sizes from 0.000001 to 1e12 mm, angles from 0.001° to 90°, and up to 1e12 swings. There
+  was no panic, NaN, ill-formed SVG or run of over 3 s. 150,000 conkers take 5 s.
+- Other ways to write a number or a cycle, such as `1,600`, `6e2`, `1m30` and `1m 30s`. Each was read
+  rightly or refused.
+- Saving with 40 runs at once, to a named pipe, under odd names, and with a write that's cut short, which
+  leaves the old picture whole.
+- The picture in laptop-sized Chromium windows, with two big conkers, and with one swing per cycle. With
+  `--tied`, README.md's picture has 6 px instructions in a window 650 px high, but zooming enlarges them.
+- Doing what the list says, and then running it again with a finer ruler or with glue.
+
+### For the owner to decide
+These follow a ticket or NOTES.md too, and the worst is first. ROW is as above.
+
+5. **Taking the advice to use a finer ruler can turn your timings into wrong lengths, with no warning.**
+   Hang README.md's first row, for `--ruler 5`, at 519,481,449,418,394,360,336,316,301,288,266,257 mm. Then
+   `ROW --ruler 5 --timed 40.108,40.049,40.231,40.047,40.293,39.885,39.684,39.860,39.969,40.154,39.923,40.305`
+   says that it needs a finer ruler. With `--ruler 1`, the Swings start at 26 and not 27, so the same
+   timings give lengths that are 15 to 42 mm too long. Conker 1 is called 560.97 mm and `too low`, though
+   it's 49 mm off the ground. Of 452 such rows, 154 got a false `too low`, and 64 were promised to be in
+   tune but wouldn't be. README.md cautions only about changing the frame or the clearance. Should that
+   line, or README.md, say to check the Swings after changing the ruler too?
+6. **A perfect row, timed rightly to the millisecond, is called too low.** These are the true times of
+   README.md's cuts for `--ruler 1`:
+   `ROW --ruler 1 --timed 40.005,39.995,39.991,39.989,39.979,39.998,39.987,39.999,39.975,39.997,39.994,40.027`.
+   Rounding the first time makes its 558 mm into 558.01, so the list says `shorten by 1 mm, too low`. With
+   `--glued 1`, it exits with 1. So 4 above can happen with no slip at all. Should a timed length have
+   some slack before it's too low?
+7. **Gluing just the strings that you were told to leave can lose the tuning.**
+   `--frame 600 --angle 25 --cycle 40s --ruler 5 32 30 35 28 31 33 --tied 556,517,474,450,416,389` leaves 1
+   and 3, and ends in tune, at a spread of 0.114. With `--glued 1,3`, it ends at 0.136, and says that the
+   row "stays out of tune with this ruler and these glued strings", which the first list shows is untrue.
+   This happened to 28 of 1,592 tuned rows with a 5 mm ruler, and to none of 3,934 with 1 or 2 mm. As in 3
+   above, only some aims are tried. Should a list that already leaves every glued string count as a choice?
