@@ -1,10 +1,7 @@
 # Notes
 
 ## Open questions about the spec
-- What should happen when a glued string is too low? Leaving it would break rule 8, and shortening it
-  would break rule 13. So we refuse: the command exits with 1 and names the first such conker. It prints
-  no list and saves nothing. Would you rather have a list that leaves it, with a warning? Rule 8 would
-  then need an exception.
+None.
 
 ## Rules that always hold
 1. With ideal strings, each conker makes exactly one more swing per cycle than the one before it.
@@ -24,6 +21,8 @@
 12. `--tied` and `--timed` only add to the list and the picture. They change no swing count or cut.
 13. We're never told to retie a glued string.
 14. `--glued` changes no swing count or cut, and no length or drift as hung.
+15. A glued string that's too low is refused, since leaving it would break rule 8, and shortening it
+    rule 13. The command exits with 1, names the first such conker, prints no list and saves nothing.
 
 ## Other rules
 - The frame's height is the drop from the bar to the ground. The clearance is the gap under a conker,
