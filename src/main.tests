@@ -407,6 +407,24 @@ test "a glued string that's too low exits with 1, and the first such conker is n
   )
 }
 
+const tied_garden = "{garden} --tied 553,510,474,441,407,384,357,336.5,314,297,275,263"
+
+test "a second --glued adds to the first" with scenarios {
+  with_tool(() => {
+    run = run_command("{tied_garden} --glued 11 --glued 7")
+    expect printed.reties(run.stdout)[10].instruction == "leave, glued"
+    expect run == run_command("{tied_garden} --glued 11,7")
+  })
+}
+
+test "a conker that a second --glued names again exits with 2" with scenarios {
+  check_refused(
+    "{tied_twins} --glued 2,3 --glued {each("2", "1,03", "4 --glued 3")}",
+    2,
+    "--glued can't name a conker twice (see --help)",
+  )
+}
+
 test "the help has --glued" with scenarios {
   with_tool(() => {
     expect run_command("--help").stdout.contains("\n  --glued N,N,...  ")
