@@ -425,6 +425,35 @@ test "a conker that a second --glued names again exits with 2" with scenarios {
   )
 }
 
+// Each conker that's named, and whether it starts a --glued of its own.
+type OneOfSix = Int where 1 <= it <= 6
+type Naming = List<(OneOfSix, Bool)> where 1 <= it.size <= 5
+
+test "however the glued conkers are named, just those are glued, or a repeat is refused" (
+  naming: Naming,
+) with scenarios {
+  row = "{twins} 30 30 "
+    + each("--tied 538,478,448,405,360,341", "--timed 30.1,29.8,30.3,30.2,29.7,30.4")
+  var options = ""
+  for at, (named, is_apart) in naming {
+    options.add(if at == 0 or is_apart { " --glued {named}" } else { ",{named}" })
+  }
+
+  glued = Set.of(naming.map(((named, _)) => Int(named))).keys().sorted()
+  with_tool(() => {
+    run = run_command("{row}{options}")
+    if glued.size < naming.size {
+      expect run.exit_code == 2 and run.stdout == "" and run.stderr.contains("--glued")
+      return
+    }
+
+    left = printed.reties(run.stdout).filter(line => line.instruction == "leave, glued")
+    expect left.map(line => line.number) == glued
+    expect left.all(line => line.retied == line.hung)
+    expect run == run_command("{row} --glued {glued.map(named => "{named}").join(",")}")
+  })
+}
+
 test "the help has --glued" with scenarios {
   with_tool(() => {
     expect run_command("--help").stdout.contains("\n  --glued N,N,...  ")
