@@ -19,7 +19,7 @@ None.
     is lost.
 11. "As hung" and "Retied" swing precisely the printed lengths.
 12. `--tied` and `--timed` only add to the list and the picture. They change no swing count or cut.
-13. We're never told to retie a glued string.
+13. We're never told to retie a string that any `--glued` names.
 14. `--glued` changes no swing count or cut, and no length or drift as hung.
 15. A glued string that's too low is refused, since leaving it would break rule 8, and shortening it
     rule 13. The command exits with 1, names the first such conker, prints no list and saves nothing.
@@ -63,7 +63,8 @@ None.
 - A timing may give any length that `--tied` takes: above 0 and at most 1e12 mm. So one that puts a
   conker too low, or even under the ground, is treated just as that length would be.
 - `--glued` goes with `--tied` or `--timed`. Each entry is a conker's number, in digits alone, and none
-  is repeated. If the option is given twice, only the last counts, as with the others.
+  is repeated, in one `--glued` or across several. Every `--glued` counts. Of any other option that's given
+  twice, only the last does.
 - A mistake in `--tied`, `--timed` or `--glued` exits with 2, even if the row couldn't be hung either. A
   timing above about 9e15 s can't be read, and counts as one.
 - With `--glued`, a row that ends out of tune "stays out of tune with this ruler and these glued strings",

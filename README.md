@@ -25,7 +25,7 @@ cutting buys. [test/golden/garden.txt](test/golden/garden.txt) is the list for t
 | `--svg FILE` | Where to save the animation, conkers.svg by default. An old one is replaced |
 | `--tied MM,MM,...` | Each string's length as hung, in order, to be told what to retie |
 | `--timed S,S,...` | Or else the seconds, to 3 places at most, that each conker took for its listed Swings |
-| `--glued N,N,...` | With `--tied` or `--timed`, the numbers of the conkers whose strings can't be retied |
+| `--glued N,N,...` | With `--tied` or `--timed`, the numbers of the conkers whose strings can't be retied. You can give it more than once |
 
 It exits with 1 if the row can't be hung, no string gives a timing or a glued string is too low, 2 for a
 wrong argument, and 3 if it can't write its output.
@@ -129,8 +129,7 @@ Retying:
   marks, are only tested.
 - Unless a string is too low, retying never widens the spread, and a row whose spread is under 1/8 is left
   alone. That the spread is worked out rightly, and that retying narrows it, are only tested.
-- A string that `--glued` names keeps its length, so it's never one of the strings to retie. Name them
-  all in one `--glued`: if you give the option twice, only the last counts.
+- A string that any `--glued` names keeps its length, so it's never one of the strings to retie.
 - Choosing what to retie changes no swing count, cut or length as hung, with glue or without.
 - Once the lengths as hung are known, you're refused advice only if a glued string is too low, and always
   if one is.
@@ -154,7 +153,7 @@ fractions. They have up to 20 conkers, on a frame of up to about 3 m.
   compared with a slow model that tries every set of strings to keep, and every length for the others.
 - That when the list says the row is then in tune, the retied reunion is clear and no pattern is lost.
 - That the row is tuned for the lengths that you typed, and that a timing gives the right length.
-- That `--glued` is read as you typed it, that a refusal names the right conker, that the list says
+- That every `--glued` is read as you typed it, that a refusal names the right conker, that the list says
   `leave, glued` for just those strings, and that it prints the same drifts as hung as without glue.
 - WHAT TO RETIE, whose every column is read back, and that "As hung" and "Retied" swing its lengths. The
   rest of the list and the picture is the same with them as without.

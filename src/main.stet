@@ -18,19 +18,27 @@ data Options {
   svg: cli.File?,        // where to save the animation (conkers.svg by default)
   tied: Tied?,           // each string's length as hung, to be told which ones to retie
   timed: Timed?,         // or else the seconds that each conker took for its listed swings
-  glued: Glued?,         // with --tied or --timed, the conkers whose strings can't be retied
+  glued: List<Glued>,    // with --tied or --timed, the conkers whose strings can't be retied
 }
   where tied is none or timed is none, "--tied and --timed can't be used together",
     tied is none or diameters.size <= 100, "--tied takes at most 100 conkers",
     timed is none or diameters.size <= 100, "--timed takes at most 100 conkers",
     tied is none or tied?.lengths.size == diameters.size, "--tied needs one length per conker",
     timed is none or timed?.timings.size == diameters.size, "--timed needs one time per conker",
-    glued is none or tied is not none or timed is not none, "--glued needs --tied or --timed",
-    is_in_row(glued, diameters.size), "--glued takes numbers from 1 to the count of conkers"
+    glued.is_empty() or tied is not none or timed is not none, "--glued needs --tied or --timed",
+    is_in_row(glued, diameters.size), "--glued takes numbers from 1 to the count of conkers",
+    has_no_repeat(glued), "--glued can't name a conker twice"
 
-fn is_in_row(glued: Glued?, count: Int) -> Bool {
-  some(given) = glued else return true
-  given.numbers.all(number => 1 <= number <= count)
+// The conkers that any --glued names.
+fn numbers_in(glued: [Glued]) -> List<Int> { glued.flat_map(given => given.numbers) }
+
+fn is_in_row(glued: [Glued], count: Int) -> Bool {
+  numbers_in(glued).all(number => 1 <= number <= count)
+}
+
+fn has_no_repeat(glued: [Glued]) -> Bool {
+  numbers = numbers_in(glued)
+  Set.of(numbers).size == numbers.size
 }
 
 Options is cli.Cli {
@@ -58,12 +66,14 @@ fn Options.setup(self) -> Setup {
 
 // What to retie, if the row was measured.
 fn Options.tuning(self, planned: Plan) -> Tuning? {
-  // No conker that --glued names has its string changed.
-  claim if succeeds and result is some(tuned) and @glued is some(given) {
-    every number in given.numbers { tuned.retied[number - 1] == tuned.hung[number - 1] }
+  // No conker that any --glued names has its string changed.
+  claim if succeeds and result is some(tuned) {
+    every given in @glued {
+      every number in given.numbers { tuned.retied[number - 1] == tuned.hung[number - 1] }
+    }
   }
 
-  glued = @glued.map(given => given.numbers.map(number => number - 1)) else []
+  glued = numbers_in(@glued).map(number => number - 1)
   if @tied is some(tied) { return Tuning(planned, tied.lengths, glued) }
   Tuning(planned, (try @timed).lengths(planned), glued)
 }
