@@ -299,6 +299,14 @@ test "the report for a row that was timed" with scenarios {
   check_retie_report("timed", "{four} --timed 30.03,29.7,30.067,30.4")
 }
 
+// These are of the 27 to 38 swings that the list for a 5 mm ruler gives.
+const coarse_timings =
+  "40.108,40.049,40.231,40.047,40.293,39.885,39.684,39.860,39.969,40.154,39.923,40.305"
+
+test "timings that are used again with a finer ruler come with a caution" with scenarios {
+  check_retie_report("timed_for_another_ruler", "{garden} --timed {coarse_timings}")
+}
+
 test "a bad time exits with 2" with scenarios {
   check_refused(
     "{four} --timed 30,30,30,{each("0", "-30", "", "30s", "inf", "30.0001")}",
