@@ -307,6 +307,28 @@ test "timings that are used again with a finer ruler come with a caution" with s
   check_retie_report("timed_for_another_ruler", "{garden} --timed {coarse_timings}")
 }
 
+test "a list from timings says which Swings it assumes, and one from lengths doesn't" (
+  family: Family,
+) with scenarios {
+  given = family.setup()
+  planned = Plan(given) catch _ { return }
+  timings = planned.conkers.map(_ => given.cycle.float_seconds().to_fixed(3)).join(",")
+  lengths = planned.cuts().map(cut => "{cut}").join(",")
+  with_tool(() => {
+    expect printed.cautions(run_command("{command_line(given)} --tied {lengths}").stdout) == ""
+
+    run = run_command("{command_line(given)} --timed {timings}")
+    if run.stderr.contains("no string gives") { return }  // The shortest may round to no length.
+
+    rows = printed.cutting_list(run.stdout)
+    last = rows[rows.size - 1]
+    expect printed.cautions(run.stdout)
+      == "Check that you timed the Swings listed above, from {rows[0].swings} for conker 1 "
+        + "to {last.swings} for conker {last.number}.\n"
+        + "A new ruler, frame or clearance can change them, and then the lengths below are wrong.\n\n"
+  })
+}
+
 test "a bad time exits with 2" with scenarios {
   check_refused(
     "{four} --timed 30,30,30,{each("0", "-30", "", "30s", "inf", "30.0001")}",

@@ -54,8 +54,14 @@ pub fn announcements(report: Str) -> List<Announcement> {
   })
 }
 
+// What stands between the heading WHAT TO RETIE and its table.
+pub fn cautions(report: Str) -> Text {
+  (_, some(rest)) = report.cut_text("\nWHAT TO RETIE\n") else panic("the report has that heading")
+  rest.cut_text("Conker  ").0
+}
+
 pub fn reties(report: Str) -> List<Retie> {
-  rows_under(report, "WHAT TO RETIE").map(row => {
+  rows_under(report, "WHAT TO RETIE\n{cautions(report)}".trim_suffix("\n")).map(row => {
     [position, hung, hung_drift, retied, drift, instruction] = row else panic("it has six cells")
     Retie {
       number: whole(position),
