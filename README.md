@@ -71,6 +71,10 @@ The advice is only as good as the measuring.
   whole spread has to be under 0.125.
 - Recount if a drift is near a whole swing, such as +0.9 or -1.1. Counting one swing too few or too many
   looks just like that, and you'd be told to retie a good string.
+- Timings hold only for the Swings that you counted, and the command can't know what those were. A new
+  ruler, frame or clearance can change the listed Swings, and then the same timings give wrong lengths. So
+  every timed list asks you to check them. To change any of those without timing again, pass the earlier
+  list's Hung mm to `--tied`.
 
 ## Glued strings
 If you've fixed some knots with glue, give those conkers' numbers, in any order. Their strings are left
@@ -155,6 +159,7 @@ fractions. They have up to 20 conkers, on a frame of up to about 3 m.
 - That the row is tuned for the lengths that you typed, and that a timing gives the right length.
 - That every `--glued` is read as you typed it, that a refusal names the right conker, that the list says
   `leave, glued` for just those strings, and that it prints the same drifts as hung as without glue.
+- That every timed list, and no other, asks you to check the Swings, and gives the right counts.
 - WHAT TO RETIE, whose every column is read back, and that "As hung" and "Retied" swing its lengths. The
   rest of the list and the picture is the same with them as without.
 - That the picture's instructions can be read, and that a string that's far too low stays in its view. A

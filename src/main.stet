@@ -75,7 +75,7 @@ fn Options.tuning(self, planned: Plan) -> Tuning? {
 
   glued = numbers_in(@glued).map(number => number - 1)
   if @tied is some(tied) { return Tuning(planned, tied.lengths, glued) }
-  Tuning(planned, (try @timed).lengths(planned), glued)
+  Tuning(planned, (try @timed).lengths(planned), glued, is_timed: true)
 }
 
 fn advice(refusal: Refusal) -> LogLine {

@@ -307,6 +307,15 @@ test "timings that are used again with a finer ruler come with a caution" with s
   check_retie_report("timed_for_another_ruler", "{garden} --timed {coarse_timings}")
 }
 
+test "the earlier list's lengths can be used with any ruler" with scenarios {
+  with_tool(() => {
+    earlier = printed.reties(run_command("{garden} --ruler 5 --timed {coarse_timings}").stdout)
+    lengths = earlier.map(line => "{line.hung}").join(",")
+    first = printed.reties(run_command("{garden} --tied {lengths}").stdout)[0]
+    expect F64(first.hung).is_near(519.0, 0.02) and not first.instruction.contains("too low")
+  })
+}
+
 test "a list from timings says which Swings it assumes, and one from lengths doesn't" (
   family: Family,
 ) with scenarios {

@@ -88,7 +88,19 @@ fn in_step_text(in_step: InStep) -> Text {
 expect in_step_text(:groups([[0, 3, 6], [1, 4], [2, 5]])) == "1 4 7 | 2 5 | 3 6"
 
 fn what_to_retie(tuned: Tuning) -> Text {
-  "WHAT TO RETIE\n{instructions(tuned)}\n{outcome(tuned)}\n{verdicts(tuned)}"
+  "WHAT TO RETIE\n{cautions(tuned)}{instructions(tuned)}\n{outcome(tuned)}\n{verdicts(tuned)}"
+}
+
+// What the advice takes on trust, and only the family can check.
+fn cautions(tuned: Tuning) -> Text {
+  if tuned.is_timed { "{swings_caution(tuned.plan)}\n" } else { "" }
+}
+
+fn swings_caution(plan: Plan) -> Text {
+  count = plan.conkers.size
+  "Check that you timed the Swings listed above, from {plan.conkers[0].swings} for conker 1 "
+    + "to {plan.conkers[count - 1].swings} for conker {count}.\n"
+    + "A new ruler, frame or clearance can change them, and then the lengths below are wrong.\n"
 }
 
 fn instructions(tuned: Tuning) -> Text {

@@ -10,6 +10,7 @@ pub type Tuning {
   pub readonly hung: List<Length>,
   pub readonly retied: List<Length>,
   pub readonly glued: List<Int>,  // The positions of the strings that can't be retied.
+  pub readonly is_timed: Bool,    // Whether the lengths as hung were worked out from timings.
 }
   claim @hung.size == @plan.conkers.size and @retied.size == @hung.size
   claim can_be_retied(@plan, @hung, @retied)
@@ -38,7 +39,12 @@ spec fn can_be_retied(plan: Plan, hung: [Length], retied: [Length]) -> Bool {
 // Conkers are numbered from 1, as on the cutting list.
 pub data GluedTooLow { number: Int }
 
-pub fn Tuning.new(take plan: Plan, take hung: List<Length>, take glued: List<Int> = []) -> Tuning {
+pub fn Tuning.new(
+  take plan: Plan,
+  take hung: List<Length>,
+  take glued: List<Int> = [],
+  is_timed: Bool = false,
+) -> Tuning {
   require hung.size == plan.conkers.size, glued.all(at => 0 <= at < hung.size)
   claim if succeeds {
     result.plan == old plan and result.hung == old hung and result.glued == old glued
@@ -76,7 +82,7 @@ pub fn Tuning.new(take plan: Plan, take hung: List<Length>, take glued: List<Int
 
   afresh = choose(plan, hung, is_glued)
   if afresh.is_better_than(best) { best = afresh }
-  Tuning { plan, hung, retied: best.lengths, glued }
+  Tuning { plan, hung, retied: best.lengths, glued, is_timed }
 }
 
 // The positions of the strings to retie.

@@ -23,6 +23,9 @@ Scatter is how far rounding pulls the conkers out of the pattern, as a part of a
 Two groups may be passing each other just then, so watch for a whole swing.
 
 WHAT TO RETIE
+Check that you timed the Swings listed above, from 20 for conker 1 to 23 for conker 4.
+A new ruler, frame or clearance can change them, and then the lengths below are wrong.
+
 Conker  Hung mm   Drift  Retied mm   Drift  Do
      1   535.64  -0.007     517.64  +0.328  shorten by 18 mm
      2   483.42  +0.014     468.42  +0.337  shorten by 15 mm

@@ -23,6 +23,9 @@ Scatter is how far rounding pulls the conkers out of the pattern, as a part of a
 Two groups may be passing each other just then, so watch for a whole swing.
 
 WHAT TO RETIE
+Check that you timed the Swings listed above, from 20 for conker 1 to 23 for conker 4.
+A new ruler, frame or clearance can change them, and then the lengths below are wrong.
+
 Conker  Hung mm   Drift  Retied mm   Drift  Do
      1   524.84  -0.020     524.84  -0.020  leave
      2   464.82  +0.212     475.82  -0.027  lengthen by 11 mm
