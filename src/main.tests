@@ -400,6 +400,13 @@ test "the report for a row with glued strings" with scenarios {
   check_retie_report(name, "{options} --glued {glued}")
 }
 
+test "a perfect row with 346 typed for a glued 364 comes with a caution" with scenarios {
+  check_retie_report(
+    "glued_typo",
+    "{garden} --tied 558,517,477,447,415,387,346,339,320,303,283,268 --glued 7",
+  )
+}
+
 test "the saved animation keeps a glued string, and marks only the others" with scenarios {
   with_tool(() => {
     expect run_command("{twins} --timed 30.01,29.98,29.55,30.02 --glued 3").exit_code == 0
