@@ -1,5 +1,6 @@
 // These tests judge the report by what it prints and what the family gave, and not by the plan.
 import ./newton
+import ./pendulum
 import ./printed { Announcement, Cut, Retie }
 import ./samples { Family, Glue, Knots, garden, glued_clear_of_ground, hang }
 import ./setup { Length, Mm, Setup }
@@ -153,6 +154,21 @@ fn check_row(given: Setup, report: Str, cuts: [Cut], row_spread: F64, verdict_co
   }
 }
 
+// The printed drifts are rounded, so this works them out again.
+fn check_glue_cautions(given: Setup, as_hung: [Cut], glued: [Int], report: Str) {
+  var expected = ""
+  for at, row in as_hung {
+    period = pendulum.period(F64(row.cut), F64(row.size), given.radians())
+    gained = given.cycle.float_seconds() / period - F64(row.swings)
+    if glued.has(at) and not (-0.5 < gained < 0.5) {
+      expected.add("Conker {row.number} is glued and far from its ideal length. ")
+      expected.add("Check its measurement before you retie.\n")
+    }
+  }
+
+  expect printed.cautions(report) == if expected == "" { "" } else { "{expected}\n" }
+}
+
 fn check_what_to_retie(given: Setup, hung: [Length], glued: [Int], report: Str) {
   reties = printed.reties(report)
   expect reties.map(row => (row.number, row.hung))
@@ -165,6 +181,7 @@ fn check_what_to_retie(given: Setup, hung: [Length], glued: [Int], report: Str) 
     retied.push(Cut { ..row, cut: reties[at].retied, drift: reties[at].drift })
   }
 
+  check_glue_cautions(given, as_hung, glued, report)
   (before, after) = printed.spreads(report)
   check_row(given, report, as_hung, before, 2)
   check_row(given, report, retied, after, 3)
@@ -205,6 +222,23 @@ test "so it does with glue, which changes no cut and nothing as hung" (
   expect report.cut_text("WHAT TO RETIE").0 == unglued.cut_text("WHAT TO RETIE").0
   expect printed.reties(report).map(row => (row.hung, row.hung_drift))
     == printed.reties(unglued).map(row => (row.hung, row.hung_drift))
+}
+
+// Either side of half a swing, the drift is printed as 0.500.
+test "glued strings are doubted from half a swing either way, in the conkers' order" {
+  given = garden()
+  plan = Plan(given)
+  (drift, doubted) = each((0.4999, 0), (0.5001, 2), (-0.4999, 0), (-0.5001, 2))
+  var hung = plan.cuts()
+  for at in [3, 5, 8] {
+    period = given.cycle.float_seconds() / (F64(plan.conkers[at].swings) + drift)
+    string = pendulum.string_for(period, F64(given.diameters[at]), given.radians())
+    hung[at] = Mm.from_float(string else panic("it has a string"), :half_even) else panic("it fits")
+  }
+
+  report = text(plan, Tuning(plan, hung, [8, 0, 3]))
+  expect report.count("far from its ideal length") == doubted
+  check_what_to_retie(given, hung, [8, 0, 3], report)
 }
 
 test "what to retie is added before any warning, and changes nothing else" (
