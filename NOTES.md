@@ -71,8 +71,11 @@ None.
   whichever of the two is to blame. The command still exits with 0.
 - WHAT TO RETIE comes after the timetable's notes, and before any warning.
 - With `--timed`, two lines directly under that heading always ask us to check that we timed the listed
-  Swings, and give the first and last conkers' counts. One blank line follows them. They change no advice,
-  exit code or picture.
+  Swings, and give the first and last conkers' counts.
+- Next comes a line for each glued string whose unrounded drift as hung is half a swing or more, either
+  way, in the conkers' order. It asks us to check that measurement.
+- One blank line follows the last of those cautions, if there are any. They change no advice, exit code
+  or picture.
 - In "As hung", each conker to retie has a yellow lane from above, and a line below with the list's words.
 - "As hung" and "Retied" are below the timeline, and share a scale. A string that's too low doesn't count
   toward it. From the end, it's cut off at the edge of the view, and from above, its conker swings no

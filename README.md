@@ -89,6 +89,9 @@ as hung, and the others are tuned to match. Say that 7 and 9 are glued in the ro
          9      314  +0.330        314  +0.330  leave, glued
 
 [The whole list](test/golden/retie/glued_garden.txt) now has seven strings to retie, and not six.
+- The others are matched to a glued string, so one typo in its measurement can have you retie them all.
+  If its drift as hung is half a swing or more, either way, the list asks you to check it first. A smaller
+  slip gets no such line.
 - If no choice brings the row into tune, the list says that it stays out of tune with this ruler and these
   glued strings, and its advice gives the smallest spread that it found.
 - A glued string that's too low can't be shortened to keep the clearance. So the command names that conker
@@ -160,6 +163,7 @@ fractions. They have up to 20 conkers, on a frame of up to about 3 m.
 - That every `--glued` is read as you typed it, that a refusal names the right conker, that the list says
   `leave, glued` for just those strings, and that it prints the same drifts as hung as without glue.
 - That every timed list, and no other, asks you to check the Swings, and gives the right counts.
+- That the list asks you to check just the glued strings that are half a swing or more out.
 - WHAT TO RETIE, whose every column is read back, and that "As hung" and "Retied" swing its lengths. The
   rest of the list and the picture is the same with them as without.
 - That the picture's instructions can be read, and that a string that's far too low stays in its view. A

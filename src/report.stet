@@ -93,8 +93,20 @@ fn what_to_retie(tuned: Tuning) -> Text {
 
 // What the advice takes on trust, and only the family can check.
 fn cautions(tuned: Tuning) -> Text {
-  if tuned.is_timed { "{swings_caution(tuned.plan)}\n" } else { "" }
+  var lines = if tuned.is_timed { swings_caution(tuned.plan) } else { "" }
+  for at, drift in motion.drifts(tuned.plan, tuned.hung) {
+    if tuned.glued.has(at) and is_far_from_ideal(drift) {
+      lines.add("Conker {at + 1} is glued and far from its ideal length. ")
+      lines.add("Check its measurement before you retie.\n")
+    }
+  }
+
+  if lines.is_empty() { "" } else { "{lines}\n" }
 }
+
+fn is_far_from_ideal(drift: F64) -> Bool { drift.abs() >= 0.5 }
+
+expect is_far_from_ideal(0.5) and is_far_from_ideal(-0.5) and not is_far_from_ideal(0.49999999999)
 
 fn swings_caution(plan: Plan) -> Text {
   count = plan.conkers.size
