@@ -500,6 +500,30 @@ test "however the glued conkers are named, just those are glued, or a repeat is 
   })
 }
 
+test "a row that can be tuned at a second try isn't said to need a finer ruler" with scenarios {
+  row = "{garden} --ruler 5"
+  with_tool(() => {
+    first = run_command("{row} --tied 521,484,446,412,388,355,339,319,303,285,273,247").stdout
+    retied = printed.reties(first).map(line => "{line.retied}").join(",")
+    expect run_command("{row} --tied {retied}").stdout.contains("\nThe row is then in tune.\n")
+    expect first.contains(
+      "\nNo way was found to tune the row with this ruler. A finer one may help.\n"
+    )
+  })
+}
+
+test "glue on strings that a tuning leaves isn't said to rule one out" with scenarios {
+  row =
+    "--frame 600 --angle 25 --cycle 40s --ruler 5 32 30 35 28 31 33 --tied 556,517,474,450,416,389"
+  with_tool(() => {
+    unglued = run_command(row).stdout
+    expect unglued.contains("\nThe row is then in tune.\n")
+    expect [0, 2].all(at => printed.reties(unglued)[at].instruction == "leave")
+    expect run_command("{row} --glued 1,3").stdout
+      .contains("\nNo way was found to tune the row with this ruler and these glued strings.\n")
+  })
+}
+
 test "the help has --glued" with scenarios {
   with_tool(() => {
     expect run_command("--help").stdout.contains("\n  --glued N,N,...  ")
