@@ -82,11 +82,16 @@ pub fn spreads(report: Str) -> (F64, F64) {
   (number(before), number(after))
 }
 
+// All that's said of whether the row ends in tune.
+pub fn ending(report: Str) -> Text {
+  (_, some(rest)) = report.cut_text("The spread goes from ") else panic("the list says so")
+  (_, some(ended)) = rest.cut_text("\n\n").0.cut('\n') else panic("the list says how it ends")
+  ended
+}
+
 // For each pattern, its fraction, its name, and its verdicts as hung and as retied.
 pub fn retied_verdicts(report: Str) -> List<List<Text>> {
-  (_, some(rest)) =
-    report.cut_text(" of a swing.\nThe row ") else panic("the list says how it ends")
-  rows_under(rest, ".\n")
+  rows_under(report, "{ending(report)}\n")
 }
 
 // A table's cells, without its column names. Cells are two spaces or more apart.

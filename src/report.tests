@@ -188,17 +188,18 @@ fn check_what_to_retie(given: Setup, hung: [Length], glued: [Int], report: Str) 
 
   moves = reties.count(row => not row.instruction.starts_with("leave"))
   expect report.contains("\nRetie {moves} of {hung.size} strings. ")
-  if report.contains("\nThe row is then in tune.\n") {
+  if printed.ending(report) == "The row is then in tune." {
     judged = printed.retied_verdicts(report).map(row => row[3])
     expect after <= 0.125 and judged.last() == "clear" and not judged.has("lost")
   } else {
+    // Not every way is tried, so the list can't say that there's none.
     ending = if glued.is_empty() {
-      "The row needs a finer ruler to be in tune."
+      "No way was found to tune the row with this ruler. A finer one may help."
     } else {
-      "The row stays out of tune with this ruler and these glued strings."
+      "No way was found to tune the row with this ruler and these glued strings."
     }
 
-    expect after >= 0.125 and report.contains("\n{ending}\n")
+    expect after >= 0.125 and printed.ending(report) == ending
   }
 }
 
