@@ -67,8 +67,9 @@ None.
   twice, only the last does.
 - A mistake in `--tied`, `--timed` or `--glued` exits with 2, even if the row couldn't be hung either. A
   timing above about 9e15 s can't be read, and counts as one.
-- With `--glued`, a row that ends out of tune "stays out of tune with this ruler and these glued strings",
-  whichever of the two is to blame. The command still exits with 0.
+- If a row ends out of tune, the list says only that no way was found "with this ruler", and that a finer
+  one may help. With `--glued`, it says "with this ruler and these glued strings", whichever of the two is
+  to blame. The command still exits with 0.
 - WHAT TO RETIE comes after the timetable's notes, and before any warning.
 - With `--timed`, two lines directly under that heading always ask us to check that we timed the listed
   Swings, and give the first and last conkers' counts.

@@ -53,8 +53,11 @@ hung the twelve conkers above from the list for `--ruler 1`.
    A drift is the swings that a conker gains in a cycle, and the spread is the greatest drift less the
    least. Under 1/8, the row is in tune. A drift that all share does no harm, so six strings are left,
    though each is shorter than its cut, and the others are brought to match them. The reunion then goes
-   from lost to clear. If the list says that the row needs a finer ruler, its advice gives the smallest
-   spread that it found. A string that's marked `too low` always has to be shortened.
+   from lost to clear. A string that's marked `too low` always has to be shortened.
+
+   If the list says that no way was found to tune the row, its advice gives the smallest spread that it
+   found. Not every way is tried, so there may still be one. Retying as told and running it again
+   sometimes finds it, and a finer ruler may help.
 4. Open conkers.svg. Below the timeline, "As hung" marks the conkers to retie, and "Retied" shows how
    the row will swing afterward.
 5. Retie those six, then measure and run it again to check your knots.
@@ -92,8 +95,8 @@ as hung, and the others are tuned to match. Say that 7 and 9 are glued in the ro
 - The others are matched to a glued string, so one typo in its measurement can have you retie them all.
   If its drift as hung is half a swing or more, either way, the list asks you to check it first. A smaller
   slip gets no such line.
-- If no choice brings the row into tune, the list says that it stays out of tune with this ruler and these
-  glued strings, and its advice gives the smallest spread that it found.
+- If the list says that no way was found with this ruler and these glued strings, its advice gives the
+  smallest spread that it found. Here too, not every way is tried.
 - A glued string that's too low can't be shortened to keep the clearance. So the command names that conker
   and exits with 1, with no list or picture. A taller frame or a smaller clearance may make room for it.
   Either can change the listed Swings, so check those before you reuse any timings.
@@ -156,8 +159,9 @@ fractions. They have up to 20 conkers, on a frame of up to about 3 m.
   against the setup and the other columns. They also try a row of each size from 2 to 61.
 - The SVG. Tests read back that both panels swing the printed lengths, that each conker is on the end
   of its string and each ring on its ideal conker, and that the timeline matches the timetable.
-- That the strings to retie are the best choice, with glue or without. On rows of up to 6 conkers, it's
-  compared with a slow model that tries every set of strings to keep, and every length for the others.
+- That the strings to retie are the best of the choices in NOTES.md, with glue or without. On rows of up to
+  6 conkers, it's compared with a slow model that tries every set of strings to keep, and every length for
+  the others.
 - That when the list says the row is then in tune, the retied reunion is clear and no pattern is lost.
 - That the row is tuned for the lengths that you typed, and that a timing gives the right length.
 - That every `--glued` is read as you typed it, that a refusal names the right conker, that the list says

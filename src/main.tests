@@ -255,6 +255,7 @@ test "the report for a row whose lengths were measured" with scenarios {
     ("too_low", "{four} --angle 35 --ruler 2 --clearance 48", "521,473,427,393"),
     ("whole_swing", "{four}", "524,475,394,394"),
     ("coarse_ruler", "{four} --angle 25 --cycle 40s --ruler 10", "530,480,450,410"),
+    ("no_way_found", "{garden} --ruler 5", "521,484,446,412,388,355,339,319,303,285,273,247"),
   )
 
   check_retie_report(name, "{options} --tied {lengths}")
@@ -384,12 +385,19 @@ test "the saved animation shows the row that was measured" with scenarios {
 
 const twins = "--frame 600 --angle 20 --cycle 30s --ruler 1 30 30 30 30"
 const tied_twins = "{twins} --tied 538,478,448,405"
+const tied_garden = "{garden} --tied 553,510,474,441,407,384,357,336.5,314,297,275,263"
 
 test "the report for a row with glued strings" with scenarios {
   (name, options, glued) = each(
-    ("glued_garden", "{garden} --tied 553,510,474,441,407,384,357,336.5,314,297,275,263", "9,7"),
+    ("glued_garden", "{tied_garden}", "9,7"),
     ("glued_timed", "{twins} --timed 30.01,29.98,29.55,30.02", "3"),
     ("glued_out_of_tune", "{tied_twins}", "1,2"),
+    ("glued_apart", "{tied_garden} --glued 11", "7"),
+    (
+      "every_caution",
+      "--frame 600 --angle 35 --cycle 30s --ruler 1 30 28 33 --timed 30,30.9,29.1 --glued 3",
+      "2",
+    ),
     (
       "all_glued",
       "--frame 600 --angle 35 --cycle 30s --ruler 1 30 28 33 --tied 519,471,425",
@@ -452,8 +460,6 @@ test "a glued string that's too low exits with 1, and the first such conker is n
       + "taller frame or a smaller clearance",
   )
 }
-
-const tied_garden = "{garden} --tied 553,510,474,441,407,384,357,336.5,314,297,275,263"
 
 test "a second --glued adds to the first" with scenarios {
   with_tool(() => {

@@ -90,9 +90,7 @@ pub fn ending(report: Str) -> Text {
 }
 
 // For each pattern, its fraction, its name, and its verdicts as hung and as retied.
-pub fn retied_verdicts(report: Str) -> List<List<Text>> {
-  rows_under(report, "{ending(report)}\n")
-}
+pub fn retied_verdicts(report: Str) -> List<List<Text>> { rows_under(report, "{ending(report)}\n") }
 
 // A table's cells, without its column names. Cells are two spaces or more apart.
 fn rows_under(report: Str, heading: Str) -> List<List<Text>> {

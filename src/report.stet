@@ -134,17 +134,19 @@ fn instructions(tuned: Tuning) -> Text {
 fn outcome(tuned: Tuning) -> Text {
   before = spread(tuned.plan, tuned.hung)
   after = spread(tuned.plan, tuned.retied)
+
+  // Not every way is tried, so a row that ends out of tune may still have one.
   ending = if is_in_tune(after) {
-    "is then in tune"
+    "The row is then in tune."
   } else if tuned.glued.is_empty() {
-    "needs a finer ruler to be in tune"
+    "No way was found to tune the row with this ruler. A finer one may help."
   } else {
-    "stays out of tune with this ruler and these glued strings"
+    "No way was found to tune the row with this ruler and these glued strings."
   }
 
   "Retie {tuned.moved().size} of {tuned.hung.size} strings. "
     + "The spread goes from {before.to_fixed(3)} to {after.to_fixed(3)} of a swing.\n"
-    + "The row {ending}.\n"
+    + "{ending}\n"
 }
 
 fn verdicts(tuned: Tuning) -> Text {

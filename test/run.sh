@@ -35,7 +35,7 @@ for measured in "--tied $(seq -s, 301 400)" "--timed $(seq -s, 101 200)"; do
   grep -q '^The row is then in tune.$' list.txt
   "$PROGRAM" $row $measured --glued "$(seq -s, 100)" > list.txt
   test "$(grep -c 'leave, glued$' list.txt)" = 100
-  grep -q '^The row stays out of tune with this ruler and these glued strings.$' list.txt
+  grep -q '^No way was found to tune the row with this ruler and these glued strings.$' list.txt
 done
 
 # The ends of every range leave no broken numbers in the list or the picture.

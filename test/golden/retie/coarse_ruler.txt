@@ -30,7 +30,7 @@ Conker  Hung mm   Drift  Retied mm   Drift  Do
      4      410  +0.246        410  +0.246  leave
 
 Retie 3 of 4 strings. The spread goes from 0.591 to 0.165 of a swing.
-The row needs a finer ruler to be in tune.
+No way was found to tune the row with this ruler. A finer one may help.
 
 Cycle  Pattern   As hung  Retied
     0  let go    clear    clear

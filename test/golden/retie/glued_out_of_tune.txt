@@ -30,7 +30,7 @@ Conker  Hung mm   Drift  Retied mm   Drift  Do
      4      405  -0.110        400  +0.027  shorten by 5 mm
 
 Retie 2 of 4 strings. The spread goes from 0.327 to 0.178 of a swing.
-The row stays out of tune with this ruler and these glued strings.
+No way was found to tune the row with this ruler and these glued strings.
 
 Cycle  Pattern   As hung  Retied
     0  let go    clear    clear
