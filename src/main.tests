@@ -530,6 +530,35 @@ test "glue on strings that a tuning leaves isn't said to rule one out" with scen
   })
 }
 
+// The true times of the garden's cuts, after the first. That one has all the room that there is.
+const other_true_timings =
+  "39.995,39.991,39.989,39.979,39.998,39.987,39.999,39.975,39.997,39.994,40.027"
+
+test "a perfect row that's timed to the millisecond is left, in the list and the picture"
+    with scenarios {
+  with_tool(() => {
+    reties = printed.reties(run_command("{garden} --timed 40.005,{other_true_timings}").stdout)
+    expect reties[0].hung == 558 and reties.all(line => line.instruction == "leave")
+
+    svg = read_file("conkers.svg") else panic("a run that succeeds saves its animation")
+    lengths = fields(svg, `class="string" y2="`, `"`)
+    expect lengths[24] == "558" and lengths[36] == "558"
+  })
+}
+
+test "it gets its list with the longest string glued" with scenarios {
+  check_retie_report("perfectly_timed", "{garden} --timed 40.005,{other_true_timings} --glued 1")
+}
+
+test "a millisecond more is too low" with scenarios {
+  check_refused(
+    "{garden} --timed 40.006,{other_true_timings} --glued 1",
+    1,
+    "conker 1 is glued, but hangs too low to keep the clearance. Check its measurement, or try a "
+      + "taller frame or a smaller clearance",
+  )
+}
+
 test "the help has --glued" with scenarios {
   with_tool(() => {
     expect run_command("--help").stdout.contains("\n  --glued N,N,...  ")
