@@ -27,8 +27,8 @@ test "by Newton's law, a timed length is the nearest 0.01 mm" (family: Family, t
   }
 }
 
-fn timing_of(plan: Plan, string: F64) -> Timing {
-  conker = plan.conkers[0]
+fn timing_of(plan: Plan, string: F64, at: Int = 0) -> Timing {
+  conker = plan.conkers[at]
   period = pendulum.period(string, F64(conker.diameter), plan.setup.radians())
   Seconds.from_float(period * F64(conker.swings), :half_even) else panic("that time fits")
 }
@@ -48,4 +48,23 @@ test "any time at all gives a length, if it's between those of the shortest and 
   plan = Plan(garden())
   found = timed_length(plan, plan.conkers[0], timing)
   if timing_of(plan, 0.01) < timing < timing_of(plan, 0.999e12) { expect found is not none }
+}
+
+// How far a string is from the longest that fits, in millionths of a millimetre.
+type Slack = Int where 0 <= it <= 1_000_000
+
+test "a string that keeps the clearance, timed to the millisecond, is never too low" (
+  family: Family,
+  slack: Slack,
+) {
+  given = family.setup()
+  plan = Plan(given) catch _ { return }
+  for at, conker in plan.conkers {
+    longest = given.frame - given.clearance - conker.diameter
+    for string in [longest, max(longest - Mm.units(slack), conker.cut)] {
+      if timed_length(plan, conker, timing_of(plan, F64(string), at)) is some(length) {
+        expect length <= longest
+      }
+    }
+  }
 }
