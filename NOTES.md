@@ -23,6 +23,7 @@ None.
 14. `--glued` changes no swing count or cut, and no length or drift as hung.
 15. A glued string that's too low is refused, since leaving it would break rule 8, and shortening it
     rule 13. The command exits with 1, names the first such conker, prints no list and saves nothing.
+16. A string that keeps the clearance, timed rightly to the millisecond, is never called too low.
 
 ## Other rules
 - The frame's height is the drop from the bar to the ground. The clearance is the gap under a conker,
@@ -60,7 +61,10 @@ None.
   the fewest strings, then the one whose aim is nearest 0, then the lower aim.
 - A timing has up to 3 decimal places. It gives a length to the nearest 0.01 mm, and the drift is that
   length's. If it gives no allowed length, the command exits with 1, and names the first such conker.
-- A timing may give any length that `--tied` takes: above 0 and at most 1e12 mm. So one that puts a
+- Take the longest string that keeps a conker's clearance, and round its time for the listed Swings to the
+  nearest millisecond, with a half going up. A timing that's no more than that, but gives a length that's
+  too low, gives exactly that longest length instead. Rule 8 is then about that length.
+- Any other timing may give any length that `--tied` takes: above 0 and at most 1e12 mm. So one that puts a
   conker too low, or even under the ground, is treated just as that length would be.
 - `--glued` goes with `--tied` or `--timed`. Each entry is a conker's number, in digits alone, and none
   is repeated, in one `--glued` or across several. Every `--glued` counts. Of any other option that's given

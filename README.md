@@ -69,6 +69,10 @@ into a length:
 
     --timed 39.83,39.731,39.869,39.729,39.607,39.85,39.616,39.859,39.615,39.616,39.458,39.673
 
+A string that only just keeps the clearance can seem too low once its time is rounded to the millisecond. So
+if the longest string that fits could have given that timing, the list takes it to be that string. One
+that's really too low, but by less than a millisecond shows, is left too. In this row, that's under 0.03 mm.
+
 The advice is only as good as the measuring.
 - Time from a video. A stopwatch's 0.1 s is too coarse: it's up to 0.09 of a swing in this row, and the
   whole spread has to be under 0.125.
@@ -164,6 +168,7 @@ fractions. They have up to 20 conkers, on a frame of up to about 3 m.
   the others.
 - That when the list says the row is then in tune, the retied reunion is clear and no pattern is lost.
 - That the row is tuned for the lengths that you typed, and that a timing gives the right length.
+- That a string that keeps the clearance, timed rightly to the millisecond, is never called too low.
 - That every `--glued` is read as you typed it, that a refusal names the right conker, that the list says
   `leave, glued` for just those strings, and that it prints the same drifts as hung as without glue.
 - That every timed list, and no other, asks you to check the Swings, and gives the right counts.

@@ -1,6 +1,6 @@
 // What the family tells us of the row that they hung: a measure for each conker, and any glue.
 import ./pendulum
-import ./plan { Conker, Plan }
+import ./plan { Conker, Plan, room_for_string }
 import ./setup { Length, Mm }
 
 // The lengths as hung, as in "524,476.5,428".
@@ -84,5 +84,18 @@ fn timed_length(plan: Plan, conker: Conker, timing: Timing) -> Length? {
   period = F64(timing) / F64(conker.swings)
   solved = try pendulum.string_for(period, F64(conker.diameter), plan.setup.radians())
   rounded = try Hundredths.from_float(solved, :half_even)
-  Length.of(try Mm.from_decimal(rounded, :half_even))
+  length = try Mm.from_decimal(rounded, :half_even)
+
+  // Rounding the time, or the length, can make a string that just fits seem too low.
+  longest = room_for_string(plan.setup, conker.diameter)
+  if length > longest and timing <= slowest_timing(plan, conker) { return Length.of(longest) }
+  Length.of(length)
+}
+
+// What the longest string that keeps the clearance takes for its swings, to the millisecond.
+fn slowest_timing(plan: Plan, conker: Conker) -> Seconds {
+  longest = room_for_string(plan.setup, conker.diameter)
+  period = pendulum.period(F64(longest), F64(conker.diameter), plan.setup.radians())
+  Seconds.from_float(period * F64(conker.swings), :half_up)
+    else panic("a row is as slow as its frame allows, so this is far below the longest timing")
 }
