@@ -144,6 +144,8 @@ Retying:
 - Unless a string is too low, retying never widens the spread, and a row whose spread is under 1/8 is left
   alone. That the spread is worked out rightly, and that retying narrows it, are only tested.
 - A string that any `--glued` names keeps its length, so it's never one of the strings to retie.
+- A timing that's no more than that of the conker's longest string, to the millisecond, never gives a
+  length that's too low. That this limit is worked out rightly is only tested.
 - Choosing what to retie changes no swing count, cut or length as hung, with glue or without.
 - Once the lengths as hung are known, you're refused advice only if a glued string is too low, and always
   if one is.

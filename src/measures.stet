@@ -69,6 +69,16 @@ pub data NoSuchString { number: Int }
 pub fn Timed.lengths(self, plan: Plan) -> List<Length> {
   require @timings.size == plan.conkers.size
 
+  // A conker that's timed as no slower than on its longest string keeps the clearance.
+  claim if succeeds {
+    result.size == plan.conkers.size and every at, conker in plan.conkers {
+      if @timings[at] <= slowest_timing(plan, conker) {
+        plan.setup.frame.units - result[at].units - conker.diameter.units
+          >= plan.setup.clearance.units
+      }
+    }
+  }
+
   var lengths = List<Length>()
   for at, conker in plan.conkers {
     lengths.push(timed_length(plan, conker, @timings[at]) else fail NoSuchString { number: at + 1 })
