@@ -36,6 +36,7 @@ for measured in "--tied $(seq -s, 301 400)" "--timed $(seq -s, 101 200)"; do
   "$PROGRAM" $row $measured --glued "$(seq -s, 100)" > list.txt
   test "$(grep -c 'leave, glued$' list.txt)" = 100
   grep -q '^No way was found to tune the row with this ruler and these glued strings.$' list.txt
+  "$PROGRAM" $row $measured $(seq -f --glued=%g 100) | cmp - list.txt
 done
 
 # The ends of every range leave no broken numbers in the list or the picture.
