@@ -69,9 +69,10 @@ into a length:
 
     --timed 39.83,39.731,39.869,39.729,39.607,39.85,39.616,39.859,39.615,39.616,39.458,39.673
 
-A string that only just keeps the clearance can seem too low once its time is rounded to the millisecond. So
-if the longest string that fits could have given that timing, the list takes it to be that string. One
-that's really too low, but by less than a millisecond shows, is left too. In this row, that's under 0.03 mm.
+A string that only just keeps the clearance can seem too low once its time is rounded to the millisecond.
+So if it's timed as no slower than the longest string that fits, the list takes it to be that string. One
+that's really too low, but by less than a millisecond can show, passes too. In this row, that's under
+0.03 mm.
 
 The advice is only as good as the measuring.
 - Time from a video. A stopwatch's 0.1 s is too coarse: it's up to 0.09 of a swing in this row, and the

@@ -81,3 +81,7 @@ These follow a ticket or NOTES.md too, and the worst is first. ROW is as above.
    row "stays out of tune with this ruler and these glued strings", which the first list shows is untrue.
    This happened to 28 of 1,592 tuned rows with a 5 mm ruler, and to none of 3,934 with 1 or 2 mm. As in 3
    above, only some aims are tried. Should a list that already leaves every glued string count as a choice?
+
+## What the owner decided
+The ticket "Five ways that the retying advice misleads us" settles 1 to 7 above, and NOTES.md has the rules
+that it gave. The refusal in 4 stands, and 3 and 7 change only the list's words.
