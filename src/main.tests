@@ -6,29 +6,32 @@ import ./printed { number }
 import ./samples { Family }
 
 const garden = "--frame 600 --angle 25 --cycle 40s --ruler 1 32 30 35 28 31 33 29 34 30 27 32 31"
-const garden_report: [u8] = embed "../test/golden/garden.txt"
-const fractions_report: [u8] = embed "../test/golden/fractions.txt"
-const clearance_report: [u8] = embed "../test/golden/clearance.txt"
-const reports_by_angle = embed "../test/golden/angles/"
+const golden_reports = embed "../test/golden/"
 
 fn with_tool(scene: fn()) { scenarios.run(main, autostart: false, scene) }
 
-fn refusal(exit_code: u8, message: Str) -> CommandResult {
-  CommandResult { exit_code, stderr: "conkers: {message}\n" }
-}
-
-test "the garden's report" with scenarios {
+// The run succeeds, and prints just what's in test/golden/NAME.txt.
+fn check_report(name: Str, arguments: Str) {
+  (_, expected) = golden_reports.first_where(((file, _)) => file == "{name}.txt")
+    else panic("each case has its report")
   with_tool(() => {
-    expect run_command(garden) == CommandResult { stdout: garden_report.utf8_lossy() }
+    expect run_command(arguments) == CommandResult { stdout: expected.utf8_lossy() }
   })
 }
+
+// The run gives just this message, with no list and no picture.
+fn check_refused(arguments: Str, exit_code: u8, message: Str) {
+  with_tool(() => {
+    expect run_command(arguments) == CommandResult { exit_code, stderr: "conkers: {message}\n" }
+    expect read_file("conkers.svg") is none
+  })
+}
+
+test "the garden's report" with scenarios { check_report("garden", garden) }
 
 test "the report for a setup with no whole number in it" with scenarios {
   options = "--frame 600.5 --clearance 2.5 --angle 12.5 --cycle 40.5s --ruler 1.5875"
-  with_tool(() => {
-    expect run_command("{options} 31.5 28.25 30.1 34.75 29.9 32.125 27.3")
-      == CommandResult { stdout: fractions_report.utf8_lossy() }
-  })
+  check_report("fractions", "{options} 31.5 28.25 30.1 34.75 29.9 32.125 27.3")
 }
 
 test "the report ends with a warning above 30 degrees, but not at 30" with scenarios {
@@ -39,33 +42,28 @@ test "the report ends with a warning above 30 degrees, but not at 30" with scena
     ("90", "{garden} --ruler 0.5"),
   )
 
-  (_, expected) = reports_by_angle.first_where(((name, _)) => name == "{angle}.txt")
-    else panic("each angle has its report")
-  with_tool(() => {
-    expect run_command("{others} --angle {angle}")
-      == CommandResult { stdout: expected.utf8_lossy() }
-  })
+  check_report("angles/{angle}", "{others} --angle {angle}")
 }
 
 test "a wide release that's refused gets no warning" with scenarios {
-  with_tool(() => {
-    expect run_command("--frame 100 --angle 60 --cycle 30s --ruler 1 --clearance 70 30 30")
-      == refusal(1, "conker 1 leaves no room for a string under this frame")
-  })
+  check_refused(
+    "--frame 100 --angle 60 --cycle 30s --ruler 1 --clearance 70 30 30",
+    1,
+    "conker 1 leaves no room for a string under this frame",
+  )
 }
 
 test "a row that can't be hung exits with 1, and says why" with scenarios {
-  with_tool(() => {
-    expect run_command("{garden} 590")
-      == refusal(1, "conker 13 leaves no room for a string under this frame")
-    expect run_command("{garden} --cycle 2s") == refusal(
-      1,
-      "conker 6's string would be too short to measure. Try a longer cycle, a taller frame, "
-        + "a finer ruler, or fewer or smaller conkers",
-    )
-    expect run_command("{garden} --frame 50 --cycle 300000000h")
-      == refusal(1, "the cycle has too many swings to count. Try a shorter one")
-  })
+  (arguments, message) = each(
+    ("590", "conker 13 leaves no room for a string under this frame"),
+    (
+      "--cycle 2s",
+      "conker 6's string would be too short to measure. Try a longer cycle, a taller frame, a finer ruler, or fewer or smaller conkers",
+    ),
+    ("--frame 50 --cycle 300000000h", "the cycle has too many swings to count. Try a shorter one"),
+  )
+
+  check_refused("{garden} {arguments}", 1, message)
 }
 
 test "a smaller or larger clearance changes what fits" with scenarios {
@@ -76,10 +74,10 @@ test "a smaller or larger clearance changes what fits" with scenarios {
 }
 
 test "the report for a clearance that was given" with scenarios {
-  with_tool(() => {
-    expect run_command("--frame 450 --angle 20 --cycle 20s --ruler 2 --clearance 12.50 30 28 33")
-      == CommandResult { stdout: clearance_report.utf8_lossy() }
-  })
+  check_report(
+    "clearance",
+    "--frame 450 --angle 20 --cycle 20s --ruler 2 --clearance 12.50 30 28 33",
+  )
 }
 
 test "the clearance is printed with all of its digits, and no more" with scenarios {
@@ -101,16 +99,15 @@ test "a number that's out of range exits with 2" with scenarios {
     ("0", "DIAMETER: has to be above 0 and at most 1e12 mm"),
   )
 
-  with_tool(() => {
-    expect run_command("{garden} {arguments}") == refusal(2, "{message} (see --help)")
-  })
+  check_refused("{garden} {arguments}", 2, "{message} (see --help)")
 }
 
 test "one conker isn't a wave" with scenarios {
-  with_tool(() => {
-    expect run_command("--frame 600 --angle 25 --cycle 40s --ruler 1 32")
-      == refusal(2, "DIAMETER: needs at least two conkers to make a wave (see --help)")
-  })
+  check_refused(
+    "--frame 600 --angle 25 --cycle 40s --ruler 1 32",
+    2,
+    "DIAMETER: needs at least two conkers to make a wave (see --help)",
+  )
 }
 
 test "the animation is saved as conkers.svg, or where --svg says" with scenarios {
@@ -124,10 +121,11 @@ test "the animation is saved as conkers.svg, or where --svg says" with scenarios
 }
 
 test "no list is printed unless its animation was saved" with scenarios {
-  with_tool(() => {
-    expect run_command("{garden} --svg shed/wave.svg")
-      == refusal(3, `can't save the animation: "shed/wave.svg": no such file or folder`)
-  })
+  check_refused(
+    "{garden} --svg shed/wave.svg",
+    3,
+    `can't save the animation: "shed/wave.svg": no such file or folder`,
+  )
 }
 
 test "whatever fails, the animation is the old one or the new one" with scenarios {
@@ -145,13 +143,13 @@ fn command_line(given: Setup) -> Text {
 
 test "the command plans for just the numbers that were typed" (family: Family) with scenarios {
   given = family.setup()
+  planned = Plan(given) catch e {
+    check_refused(command_line(given), 1, "{advice(e)}")
+    return
+  }
+
   with_tool(() => {
     run = run_command(command_line(given))
-    planned = Plan(given) catch e {
-      expect run == refusal(1, "{advice(e)}")
-      return
-    }
-
     expect run == CommandResult { stdout: report.text(planned) }
     for row in printed.cutting_list(run.stdout) {
       expect row.cut + row.size + given.clearance <= given.frame
@@ -237,16 +235,7 @@ test "the saved animation swings the very lengths that were printed" (family: Fa
   })
 }
 
-const retie_reports = embed "../test/golden/retie/"
 const four = "--frame 600 --angle 30 --cycle 30s --ruler 1 32 30 35 28"
-
-fn check_retie_report(name: Str, arguments: Str) {
-  (_, expected) = retie_reports.first_where(((file, _)) => file == "{name}.txt")
-    else panic("each case has its report")
-  with_tool(() => {
-    expect run_command(arguments) == CommandResult { stdout: expected.utf8_lossy() }
-  })
-}
 
 test "the report for a row whose lengths were measured" with scenarios {
   (name, options, lengths) = each(
@@ -258,14 +247,7 @@ test "the report for a row whose lengths were measured" with scenarios {
     ("no_way_found", "{garden} --ruler 5", "521,484,446,412,388,355,339,319,303,285,273,247"),
   )
 
-  check_retie_report(name, "{options} --tied {lengths}")
-}
-
-fn check_refused(arguments: Str, exit_code: u8, message: Str) {
-  with_tool(() => {
-    expect run_command(arguments) == refusal(exit_code, message)
-    expect read_file("conkers.svg") is none
-  })
+  check_report("retie/{name}", "{options} --tied {lengths}")
 }
 
 test "a bad length exits with 2" with scenarios {
@@ -297,7 +279,7 @@ test "101 conkers are too many to tune" with scenarios {
 }
 
 test "the report for a row that was timed" with scenarios {
-  check_retie_report("timed", "{four} --timed 30.03,29.7,30.067,30.4")
+  check_report("retie/timed", "{four} --timed 30.03,29.7,30.067,30.4")
 }
 
 // These are of the 27 to 38 swings that the list for a 5 mm ruler gives.
@@ -305,7 +287,7 @@ const coarse_timings =
   "40.108,40.049,40.231,40.047,40.293,39.885,39.684,39.860,39.969,40.154,39.923,40.305"
 
 test "timings that are used again with a finer ruler come with a caution" with scenarios {
-  check_retie_report("timed_for_another_ruler", "{garden} --timed {coarse_timings}")
+  check_report("retie/timed_for_another_ruler", "{garden} --timed {coarse_timings}")
 }
 
 test "the earlier list's lengths can be used with any ruler" with scenarios {
@@ -405,12 +387,12 @@ test "the report for a row with glued strings" with scenarios {
     ),
   )
 
-  check_retie_report(name, "{options} --glued {glued}")
+  check_report("retie/{name}", "{options} --glued {glued}")
 }
 
 test "a perfect row with 346 typed for a glued 364 comes with a caution" with scenarios {
-  check_retie_report(
-    "glued_typo",
+  check_report(
+    "retie/glued_typo",
     "{garden} --tied 558,517,477,447,415,387,346,339,320,303,283,268 --glued 7",
   )
 }
@@ -547,7 +529,7 @@ test "a perfect row that's timed to the millisecond is left, in the list and the
 }
 
 test "it gets its list with the longest string glued" with scenarios {
-  check_retie_report("perfectly_timed", "{garden} --timed 40.005,{other_true_timings} --glued 1")
+  check_report("retie/perfectly_timed", "{garden} --timed 40.005,{other_true_timings} --glued 1")
 }
 
 test "a millisecond more is too low" with scenarios {
