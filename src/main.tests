@@ -1,8 +1,8 @@
 // These tests run the real main on a simulated machine.
 import server/scenarios { CommandResult, check_all_or_nothing, read_file, run_command }
 import ./newton
-import ./picture/drawn { fields, numbers }
-import ./printed { number }
+import ./picture/drawn { check_panel_swings, fields, lengths_in, periods_in }
+import ./printed
 import ./samples { Family }
 
 const garden = "--frame 600 --angle 25 --cycle 40s --ruler 1 32 30 35 28 31 33 29 34 30 27 32 31"
@@ -25,6 +25,10 @@ fn check_refused(arguments: Str, exit_code: u8, message: Str) {
     expect run_command(arguments) == CommandResult { exit_code, stderr: "conkers: {message}\n" }
     expect read_file("conkers.svg") is none
   })
+}
+
+fn saved_picture() -> Text {
+  read_file("conkers.svg") else panic("a run that succeeds saves its animation")
 }
 
 test "the garden's report" with scenarios { check_report("garden", garden) }
@@ -115,7 +119,7 @@ test "the animation is saved as conkers.svg, or where --svg says" with scenarios
     expect run_command("{garden} --svg mine.svg").exit_code == 0
     expect read_file("conkers.svg") is none
     expect run_command(garden).exit_code == 0
-    expect read_file("conkers.svg") is some(svg) and svg.starts_with("<svg ")
+    expect saved_picture().starts_with("<svg ")
     expect read_file("conkers.svg") == read_file("mine.svg")
   })
 }
@@ -164,7 +168,7 @@ fn check_warnings(given: Setup, is_wide: Bool) {
   expect run.exit_code == 0 and run.stderr == ""
   expect run.stdout.ends_with("swing.\n\n{problem}\n{remedy}\n") == is_wide
 
-  svg = read_file("conkers.svg") else panic("a run that succeeds saves its animation")
+  svg = saved_picture()
   times = if is_wide { 1 } else { 0 }
   for sentence in [problem, remedy] {
     expect run.stdout.count(sentence) == times
@@ -191,6 +195,17 @@ test "only the angle decides whether the list and the picture warn" (family: Fam
   with_tool(() => check_warnings(given, given.angle > 30))
 }
 
+// The list rounds an ideal length to 3 places, and the picture doesn't.
+fn check_ideal_panel(svg: Str, given: Setup, rows: [printed.Cut]) {
+  (lengths, periods) = (lengths_in(svg, "ideal"), periods_in(svg, "ideal", "swing"))
+  expect lengths.size == rows.size
+  for at, row in rows {
+    expect F64(lengths[at]).to_fixed(3) == row.ideal.to_fixed(3)
+    expect newton.has_period(F64(lengths[at]), F64(row.size), F64(given.angle), periods[at])
+    expect (periods[at] * F64(row.swings)).is_near(given.cycle.float_seconds(), 1e-9)
+  }
+}
+
 test "the saved animation swings the very lengths that were printed" (family: Family)
     with scenarios {
   given = family.setup()
@@ -201,36 +216,12 @@ test "the saved animation swings the very lengths that were printed" (family: Fa
       return
     }
 
-    svg = read_file("conkers.svg") else panic("a run that succeeds saves its animation")
-    (ideal, some(rounded)) = svg.cut_text(`id="rounded"`) else panic("there are two panels")
-    lengths = fields(rounded, `class="string" y2="`, `"`)
-    rings_then_conkers = fields(rounded, `class="swing" style="animation-duration: `, "s")
-    periods = rings_then_conkers[lengths.size..]
-    ideal_periods = fields(ideal, `class="swing" style="animation-duration: `, "s")
-    ideal_lengths = numbers(ideal, `class="string" y2="`, `"`)
-    expect lengths.size == given.diameters.size and ideal_lengths.size == lengths.size
-    expect rings_then_conkers[..lengths.size] == ideal_periods
-
-    // From above, each conker follows its ideal ring, and both keep the same time.
-    from_above = fields(rounded, `class="sway" style="animation-duration: `, "s")
-    for at in 0..lengths.size {
-      expect from_above[2 * at] == ideal_periods[at] and from_above[2 * at + 1] == periods[at]
-    }
-
-    degrees = F64(given.angle)
-    for at, diameter in given.diameters {
-      [_, size, swings, ideal_length, cut, _] = run.stdout.lines()[4 + at].words().list() else {
-        panic("a row of the cutting list has six cells")
-      }
-
-      expect number(size) == F64(diameter)
-      expect lengths[at] == cut
-      expect ideal_lengths[at].to_fixed(3) == ideal_length
-      expect setup.Mm.read(cut) is some(length) and length % given.ruler == 0
-
-      expect newton.has_period(number(cut), number(size), degrees, number(periods[at]))
-      expect newton.has_period(ideal_lengths[at], number(size), degrees, number(ideal_periods[at]))
-      expect (number(ideal_periods[at]) * number(swings)).is_near(given.cycle.float_seconds(), 1e-9)
+    svg = saved_picture()
+    rows = printed.cutting_list(run.stdout)
+    check_panel_swings(svg, "rounded", given, rows.map(row => row.cut))
+    check_ideal_panel(svg, given, rows)
+    for at, row in rows {
+      expect row.size == given.diameters[at] and row.cut % given.ruler == 0
     }
   })
 }
@@ -359,9 +350,10 @@ test "the saved animation shows the row that was measured" with scenarios {
   measured = each("--tied 524.84,464.82,430.46,405.05", "--timed 30.03,29.7,30.067,30.4")
   with_tool(() => {
     expect run_command("{four} {measured}").exit_code == 0
-    svg = read_file("conkers.svg") else panic("a run that succeeds saves its animation")
-    expect fields(svg, `class="string" y2="`, `"`)[4..].join(" ")
-      == "524 475 428 394 524.84 464.82 430.46 405.05 524.84 475.82 430.46 395.05"
+    svg = saved_picture()
+    expect lengths_in(svg, "rounded") == [524, 475, 428, 394]
+    expect lengths_in(svg, "hung") == [524.84, 464.82, 430.46, 405.05]
+    expect lengths_in(svg, "retied") == [524.84, 475.82, 430.46, 395.05]
   })
 }
 
@@ -400,9 +392,9 @@ test "a perfect row with 346 typed for a glued 364 comes with a caution" with sc
 test "the saved animation keeps a glued string, and marks only the others" with scenarios {
   with_tool(() => {
     expect run_command("{twins} --timed 30.01,29.98,29.55,30.02 --glued 3").exit_code == 0
-    svg = read_file("conkers.svg") else panic("a run that succeeds saves its animation")
-    expect fields(svg, `class="string" y2="`, `"`)[8..].join(" ")
-      == "535.64 483.42 426.16 401.55 517.64 468.42 426.16 389.55"
+    svg = saved_picture()
+    expect lengths_in(svg, "hung") == [535.64, 483.42, 426.16, 401.55]
+    expect lengths_in(svg, "retied") == [517.64, 468.42, 426.16, 389.55]
     expect fields(svg, ">Conker ", "<")
       == ["1: shorten by 18 mm", "2: shorten by 15 mm", "4: shorten by 12 mm"]
   })
@@ -522,9 +514,8 @@ test "a perfect row that's timed to the millisecond is left, in the list and the
     reties = printed.reties(run_command("{garden} --timed 40.005,{other_true_timings}").stdout)
     expect reties[0].hung == 558 and reties.all(line => line.instruction == "leave")
 
-    svg = read_file("conkers.svg") else panic("a run that succeeds saves its animation")
-    lengths = fields(svg, `class="string" y2="`, `"`)
-    expect lengths[24] == "558" and lengths[36] == "558"
+    svg = saved_picture()
+    expect lengths_in(svg, "hung")[0] == 558 and lengths_in(svg, "retied")[0] == 558
   })
 }
 

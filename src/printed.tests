@@ -21,6 +21,7 @@ pub data Retie { number: Int, hung: Mm, hung_drift: F64, retied: Mm, drift: F64,
 pub fn cutting_list(report: Str) -> List<Cut> {
   rows_under(report, "CUTTING LIST").map(row => {
     [position, size, swings, ideal, cut, drift] = row else panic("a cut has six cells")
+    expect ideal == number(ideal).to_fixed(3)
     Cut {
       number: whole(position),
       size: length(size),
@@ -102,4 +103,10 @@ fn rows_under(report: Str, heading: Str) -> List<List<Text>> {
 
 pub fn number(text: Str) -> F64 { text.to_float() else panic("that's a number") }
 fn whole(text: Str) -> Int { text.to_int() else panic("that's a whole number") }
-fn length(text: Str) -> Mm { Mm.read(text) else panic("that's a length") }
+
+// A length has just one spelling, so two that are equal were written with the same digits.
+pub fn length(text: Str) -> Mm {
+  found = Mm.read(text) else panic("that's a length")
+  expect text == found.text().without_trailing_zeros()
+  found
+}

@@ -1,12 +1,12 @@
-import ../newton
 import ../printed
 import ../report
 import ../samples { Family, Glue, Knots, garden, glued_clear_of_ground, hang }
-import ../setup { Mm, Setup }
-import ./drawn { fields, numbers }
+import ../setup { Setup }
+import ./drawn { check_panel_swings, fields, numbers, panel_in }
 
 test "each panel says which strings it shows, and numbers its conkers as the list does" {
-  (ideal, some(rounded)) = svg(Plan(garden())).cut_text(`id="rounded"`) else panic("it has both")
+  picture = svg(Plan(garden()))
+  (ideal, rounded) = (panel_in(picture, "ideal"), panel_in(picture, "rounded"))
   expect fields(ideal, `class="heading" y="28">`, "<") == ["Ideal strings"]
   expect fields(rounded, `class="heading" y="28">`, "<") == ["Rounded to the ruler"]
   for shown in [ideal, rounded] {
@@ -14,15 +14,8 @@ test "each panel says which strings it shows, and numbers its conkers as the lis
   }
 }
 
-// What follows this panel's id, up to the next panel.
-fn panel_in(picture: Str, id: Str) -> Text { fields(picture, "<g id=\"{id}\"", "<g id=")[0] }
-
-fn periods(shown: Str, class: Str) -> List<F64> {
-  numbers(shown, "class=\"{class}\" style=\"animation-duration: ", "s")
-}
-
 fn check_swings_printed_lengths(tuned: Tuning) {
-  (plan, given) = (tuned.plan, tuned.plan.setup)
+  plan = tuned.plan
   picture = svg(plan, tuned)
   reties = printed.reties(report.text(plan, tuned))
   ideal = panel_in(picture, "ideal")
@@ -32,19 +25,9 @@ fn check_swings_printed_lengths(tuned: Tuning) {
   ] {
     shown = panel_in(picture, id)
     expect fields(shown, `class="heading" y="28">`, "<") == [heading]
-    expect fields(shown, `class="string" y2="`, `"`).map(length => Mm.read(length) else 0)
-      == lengths
     expect numbers(shown, `class="ring" cy="`, `"`)
       == numbers(ideal, `/><use href="#conker" transform="translate(0 `, ")")
-
-    // From the end, all the rings come first. From above, each comes just before its conker.
-    (from_end, from_above) = (periods(shown, "swing"), periods(shown, "sway"))
-    expect from_end[..lengths.size] == periods(ideal, "swing")
-    for at, length in lengths {
-      period = from_end[lengths.size + at]
-      expect newton.has_period(F64(length), F64(given.diameters[at]), F64(given.angle), period)
-      expect from_above[2 * at] == from_end[at] and from_above[2 * at + 1] == period
-    }
+    check_panel_swings(picture, id, plan.setup, lengths)
   }
 }
 
