@@ -241,7 +241,7 @@ test "the report for a row whose lengths were measured" with scenarios {
   check_report("retie/{name}", "{options} --tied {lengths}")
 }
 
-test "a bad length exits with 2" with scenarios {
+test "a bad length in --tied exits with 2" with scenarios {
   length = each("0", "-1", "", "x", "nan", "1.0000001", "1000000000000.000001", "1e99")
   check_refused(
     "{four} --tied {each("{length},475,428,394", "524,475,428,{length}")}",
@@ -281,7 +281,7 @@ test "timings that are used again with a finer ruler come with a caution" with s
   check_report("retie/timed_for_another_ruler", "{garden} --timed {coarse_timings}")
 }
 
-test "the earlier list's lengths can be used with any ruler" with scenarios {
+test "a timed list's lengths can be given to --tied with another ruler" with scenarios {
   with_tool(() => {
     earlier = printed.reties(run_command("{garden} --ruler 5 --timed {coarse_timings}").stdout)
     lengths = earlier.map(line => "{line.hung}").join(",")
@@ -312,7 +312,7 @@ test "a list from timings says which Swings it assumes, and one from lengths doe
   })
 }
 
-test "a bad time exits with 2" with scenarios {
+test "a bad time in --timed exits with 2" with scenarios {
   check_refused(
     "{four} --timed 30,30,30,{each("0", "-30", "", "30s", "inf", "30.0001")}",
     2,
@@ -519,11 +519,11 @@ test "a perfect row that's timed to the millisecond is left, in the list and the
   })
 }
 
-test "it gets its list with the longest string glued" with scenarios {
+test "a perfectly timed row gets its list with its longest string glued" with scenarios {
   check_report("retie/perfectly_timed", "{garden} --timed 40.005,{other_true_timings} --glued 1")
 }
 
-test "a millisecond more is too low" with scenarios {
+test "a glued string that's timed a millisecond slower than the longest is too low" with scenarios {
   check_refused(
     "{garden} --timed 40.006,{other_true_timings} --glued 1",
     1,

@@ -54,7 +54,9 @@ test "by Newton's law, a timed length is the nearest 0.01 mm, or the longest tha
   for conker in plan.conkers { check_timed_length(plan, conker, Seconds.units(took)) }
 }
 
-test "so it is for the timings around that of the longest string" (family: Family) {
+test "a timing near the longest string's gives the nearest 0.01 mm, or that string" (
+  family: Family,
+) {
   given = family.setup()
   plan = Plan(given) catch _ { return }
   for at, conker in plan.conkers {
@@ -107,12 +109,12 @@ test "a string that keeps the clearance, timed to the millisecond, is never too 
   }
 }
 
-test "the longest string is given with all of its digits" {
+test "the longest string's timing gives that length with all of its digits" {
   plan = Plan(Setup { ..garden(), frame: 600.006789, cycle: each(40s, 10h) })
   expect timed_length(plan, plan.conkers[0], timing_of(plan, 558.006789)) == Length(558.006789)
 }
 
-test "it's given even if its timing would make it over 1e12 mm" {
+test "the longest string's timing gives that length, even if it rounds to over 1e12 mm" {
   plan = Plan(Setup { ..garden(), frame: 1_000_000_000_000, cycle: 100h })
   longest = Length(999_999_999_958)
   expect timed_length(plan, plan.conkers[0], timing_of(plan, F64(longest))) == longest

@@ -209,7 +209,7 @@ test "what to retie follows from the lengths as hung" (family: Family, knots: Kn
   check_what_to_retie(family.setup(), hung, [], text(plan, Tuning(plan, hung)))
 }
 
-test "so it does with glue, which changes no cut and nothing as hung" (
+test "what to retie follows from the glue too, which changes no cut and nothing as hung" (
   family: Family,
   knots: Knots,
   glue: Glue,

@@ -76,7 +76,7 @@ test "the strings to retie are those that trying every choice finds" (
 }
 
 // Conkers of one size on one ruler's marks have drifts that tie exactly.
-test "so they are for every row of three twins near their marks" {
+test "every row of three twins near their marks is retied as the slow model says" {
   ruler = each(Length(2), 5, 10, 100)
   plan = Plan(Setup { ..garden(), diameters: [30, 30, 30], ruler, clearance: each(10, 50) })
   for steps in 0..7 * 7 * 7 {
@@ -86,7 +86,7 @@ test "so they are for every row of three twins near their marks" {
   }
 }
 
-test "with glue, they're the best of the choices that keep it" (
+test "the strings to retie are the best of the choices that keep every glued one" (
   family: Family,
   knots: Knots,
   glue: Glue,
@@ -98,7 +98,7 @@ test "with glue, they're the best of the choices that keep it" (
   expect Tuning(plan, hung, glued).retied == retie_by_model(plan, hung, glued)
 }
 
-test "so they are for every way to glue three twins near their marks" {
+test "three twins near their marks, glued in any way, are retied as the slow model says" {
   ruler = each(Length(2), 10, 100)
   plan = Plan(Setup { ..garden(), diameters: [30, 30, 30], ruler })
   glue: Glue = [each(false, true), each(false, true), each(false, true)]

@@ -45,8 +45,8 @@ test "the tuned panels are added before all is let go, and change nothing else" 
 ) {
   plan = Plan(family.setup()) catch _ { return }
   (_, some(plain)) = svg(plan).cut('\n') else panic("the first line has the picture's size")
-  (_, some(tuned)) =
-    svg(plan, Tuning(plan, hang(plan, knots))).cut('\n') else panic("so it does here")
+  (_, some(tuned)) = svg(plan, Tuning(plan, hang(plan, knots))).cut('\n')
+    else panic("the first line has the picture's size")
   ending = plain.find_bytes("\n<style>\n.swing") else panic("it ends by letting go")
   expect tuned.starts_with(plain[..ending]) and tuned.ends_with(plain[ending..])
 }
@@ -106,7 +106,11 @@ test "only \"As hung\" marks the conkers to retie, with the list's words" (
   check_marks(Tuning(plan, hang(plan, knots)))
 }
 
-test "with glue, the picture still follows the list" (family: Family, knots: Knots, glue: Glue) {
+test "a glued row's picture swings the list's lengths, and marks its strings to retie" (
+  family: Family,
+  knots: Knots,
+  glue: Glue,
+) {
   plan = Plan(family.setup()) catch _ { return }
   hung = hang(plan, knots)
   tuned = Tuning(plan, hung, glued_clear_of_ground(plan, hung, glue))
