@@ -14,6 +14,7 @@ test "the report for a row with glued strings" with scenarios {
     ("glued_timed", "{twins} --timed 30.01,29.98,29.55,30.02", "3"),
     ("glued_out_of_tune", "{tied_twins}", "1,2"),
     ("glued_apart", "{tied_garden} --glued 11", "7"),
+    ("glued_inches", "{twins} --ruler 1.5875 --tied 575,481,448,400.5", "2"),
     (
       "every_caution",
       "--frame 600 --angle 35 --cycle 30s --ruler 1 30 28 33 --timed 30,30.9,29.1 --glued 3",
@@ -132,7 +133,7 @@ test "a glued string that's too low exits with 1, and the first such conker is n
     with scenarios {
   measured = each("--tied 561,560,560.000001,900", "--timed 32,30,40,50")
   check_refused(
-    "{twins} {measured} --glued 4,3,2",
+    "{twins} {measured} --glued {each("4,3,2", "4,3 --glued 2")}",
     1,
     "conker 3 is glued, but hangs too low to keep the clearance. Check its measurement, or try a "
       + "taller frame or a smaller clearance",

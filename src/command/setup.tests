@@ -10,6 +10,19 @@ test "the report for a setup with no whole number in it" with scenarios {
   check_report("fractions", "{options} 31.5 28.25 30.1 34.75 29.9 32.125 27.3")
 }
 
+test "the report for a frame and a ruler in inches, and a cycle in minutes" with scenarios {
+  options = "--frame 1219.2 --angle 12.5 --cycle 1m30s --ruler 1.5875"
+  check_report("inches", "{options} 31.5 28.25 30.1 34.75 29.9 32")
+}
+
+test "the report for a row whose big second conker is nearest the ground" with scenarios {
+  check_report("big_conker", "--frame 600 --angle 25 --cycle 40s --ruler 1 30 300")
+}
+
+test "of two rulers, only the last counts" with scenarios {
+  check_report("last_ruler", "--frame 560 --angle 25 --cycle 40s --ruler 1 --ruler 10 32 30 35")
+}
+
 test "the report for a clearance that was given" with scenarios {
   check_report(
     "clearance",
@@ -55,14 +68,16 @@ test "one conker isn't a wave" with scenarios {
 }
 
 test "a row that can't be hung exits with 1, and says why" with scenarios {
+  too_short = "conker 6's string would be too short to measure. Try a longer cycle, a taller frame, a finer ruler, or fewer or smaller conkers"
   (arguments, message) = each(
-    ("590", "conker 13 leaves no room for a string under this frame"),
+    ("{garden} 590", "conker 13 leaves no room for a string under this frame"),
+    ("{garden} --cycle 2s", too_short),
+    ("--frame 600 --angle 25 --cycle 2s --ruler 1 32 30 35 28 31 33", too_short),
     (
-      "--cycle 2s",
-      "conker 6's string would be too short to measure. Try a longer cycle, a taller frame, a finer ruler, or fewer or smaller conkers",
+      "{garden} --frame 50 --cycle 300000000h",
+      "the cycle has too many swings to count. Try a shorter one",
     ),
-    ("--frame 50 --cycle 300000000h", "the cycle has too many swings to count. Try a shorter one"),
   )
 
-  check_refused("{garden} {arguments}", 1, message)
+  check_refused(arguments, 1, message)
 }

@@ -1,7 +1,7 @@
 // --svg, and saving the animation.
 import server/scenarios { check_all_or_nothing, read_file, run_command }
 import ../main { check_refused, saved_picture, with_tool }
-import ./rows { garden }
+import ./rows { garden, pair }
 
 test "the animation is saved as conkers.svg, or where --svg says" with scenarios {
   with_tool(() => {
@@ -15,7 +15,7 @@ test "the animation is saved as conkers.svg, or where --svg says" with scenarios
 
 test "no list is printed unless its animation was saved" with scenarios {
   check_refused(
-    "{garden} --svg shed/wave.svg",
+    "{each(garden, pair)} --svg shed/wave.svg",
     3,
     `can't save the animation: "shed/wave.svg": no such file or folder`,
   )

@@ -3,7 +3,7 @@ import server/scenarios { run_command }
 import ../main { check_refused, check_report, saved_picture, with_tool }
 import ../picture/drawn { lengths_in }
 import ../printed
-import ./rows { four, garden }
+import ./rows { four, garden, pair }
 
 test "the report for a row whose lengths were measured" with scenarios {
   (name, options, lengths) = each(
@@ -71,7 +71,10 @@ test "101 conkers are too many to tune" with scenarios {
 
 test "lengths and times together exit with 2" with scenarios {
   check_refused(
-    "{four} --tied 524,475,428,394 --timed 30,30,30,30",
+    each(
+      "{four} --tied 524,475,428,394 --timed 30,30,30,30",
+      "{pair} --tied 524,475 --timed 30,30",
+    ),
     2,
     "--tied and --timed can't be used together (see --help)",
   )

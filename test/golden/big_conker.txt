@@ -1,0 +1,19 @@
+2 conkers on a 600 mm frame, released from 25°, with a cycle of 40s and a ruler marked every 1 mm.
+
+CUTTING LIST
+Conker  Size mm  Swings  Ideal mm  CUT mm   Drift
+     1       30      29   446.226     446  +0.007
+     2      300      30   259.177     259  +0.006
+
+Measure from the bar to the top of the conker, and leave extra string for the knots.
+Every conker hangs at least 10 mm above the ground.
+Swings are there and back, per cycle. Drift is the swings that rounding gains in a cycle.
+
+WHAT TO WATCH FOR
+Cycle  Seconds  Pattern   As cut  Scatter  In step
+    0     0.00  let go    clear     0.000  all
+  1/2    20.00  2 groups  clear     0.001  1 | 2
+    1    40.00  in line   clear     0.001  all
+
+Scatter is how far rounding pulls the conkers out of the pattern, as a part of a swing.
+Two groups may be passing each other just then, so watch for a whole swing.
