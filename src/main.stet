@@ -1,6 +1,6 @@
 import cli
 import io
-import ./measures { Glued, NoSuchString, Tied, Timed }
+import ./measures { Glued, NoSuchString, Tied, Timed, has_repeat, numbers_in }
 import ./picture/picture
 import ./plan { Plan, Refusal }
 import ./report
@@ -27,18 +27,10 @@ data Options {
     timed is none or timed?.timings.size == diameters.size, "--timed needs one time per conker",
     glued.is_empty() or tied is not none or timed is not none, "--glued needs --tied or --timed",
     is_in_row(glued, diameters.size), "--glued takes numbers from 1 to the count of conkers",
-    has_no_repeat(glued), "--glued can't name a conker twice"
-
-// The conkers that any --glued names.
-fn numbers_in(glued: [Glued]) -> List<Int> { glued.flat_map(given => given.numbers) }
+    not has_repeat(numbers_in(glued)), "--glued can't name a conker twice"
 
 fn is_in_row(glued: [Glued], count: Int) -> Bool {
   numbers_in(glued).all(number => 1 <= number <= count)
-}
-
-fn has_no_repeat(glued: [Glued]) -> Bool {
-  numbers = numbers_in(glued)
-  Set.of(numbers).size == numbers.size
 }
 
 Options is cli.Cli {

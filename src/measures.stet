@@ -3,20 +3,27 @@ import ./pendulum
 import ./plan { Conker, Plan, room_for_string }
 import ./setup { Length, Mm }
 
+// A list has commas between its entries. Returns none if any of them can't be read.
+fn read_list<T>(text: Str, read_entry: fn(Str) -> T?) -> List<T>? {
+  var entries = List<T>()
+  for entry in text.split(',') { entries.push(try read_entry(entry)) }
+  entries
+}
+
+fn list_text<T: Shown>(entries: [T]) -> Text { entries.map(entry => "{entry}").join(",") }
+
 // The lengths as hung, as in "524,476.5,428".
 pub data Tied { lengths: List<Length> }
 
 pub Tied is Shown {
-  fn text(self) -> Text { @lengths.map(length => length.text()).join(",") }
+  fn text(self) -> Text { list_text(@lengths) }
 }
 
 pub Tied is FromText {
   misfit = "has to be lengths above 0 and at most 1e12 mm, with at most 6 decimal places and commas between them"
 
   fn read(text: Str) -> Tied? {
-    var lengths = List<Length>()
-    for number in text.split(',') { lengths.push(try Length.of(try Mm.read(number))) }
-    Tied { lengths }
+    Tied { lengths: try read_list(text, entry => Length.of(try Mm.read(entry))) }
   }
 }
 
@@ -27,16 +34,14 @@ pub type Timing = Seconds where it > 0
 pub data Timed { timings: List<Timing> }
 
 pub Timed is Shown {
-  fn text(self) -> Text { @timings.map(timing => timing.text()).join(",") }
+  fn text(self) -> Text { list_text(@timings) }
 }
 
 pub Timed is FromText {
   misfit = "has to be seconds above 0, with at most 3 decimal places and commas between them"
 
   fn read(text: Str) -> Timed? {
-    var timings = List<Timing>()
-    for number in text.split(',') { timings.push(try Timing.of(try Seconds.read(number))) }
-    Timed { timings }
+    Timed { timings: try read_list(text, entry => Timing.of(try Seconds.read(entry))) }
   }
 }
 
@@ -44,23 +49,25 @@ pub Timed is FromText {
 pub data Glued { numbers: List<Int> }
 
 pub Glued is Shown {
-  fn text(self) -> Text { @numbers.map(number => "{number}").join(",") }
+  fn text(self) -> Text { list_text(@numbers) }
 }
 
 pub Glued is FromText {
   misfit = "has to be conkers' numbers from the list, with commas between them and none repeated"
 
   fn read(text: Str) -> Glued? {
-    var numbers = List<Int>()
-    for digits in text.split(',') {
-      number = try Int.of(try digits.parse_digits(10))
-      if numbers.has(number) { return none }
-      numbers.push(number)
-    }
-
+    numbers = try read_list(text, entry => Int.of(try entry.parse_digits(10)))
+    if has_repeat(numbers) { return none }
     Glued { numbers }
   }
 }
+
+// The conkers that any --glued names.
+pub fn numbers_in(glued: [Glued]) -> List<Int> { glued.flat_map(given => given.numbers) }
+
+// This is asked twice, since two mistakes each have their own message. A repeat within one --glued
+// is refused as that's read. A repeat across several can't be seen until all of them have been.
+pub fn has_repeat(numbers: [Int]) -> Bool { Set.of(numbers).size < numbers.size }
 
 // Conkers are numbered from 1, as on the cutting list.
 pub data NoSuchString { number: Int }
