@@ -1,6 +1,8 @@
 import cli
 import io
-import ./measures { Glued, NoSuchString, Tied, Timed, has_repeat, numbers_in }
+import ./measures {
+  Glued, HungRow, NoSuchString, Tied, Timed, glue_by_conker, has_repeat, numbers_in,
+}
 import ./picture/picture
 import ./plan { Plan, Refusal }
 import ./report
@@ -56,18 +58,28 @@ fn Options.setup(self) -> Setup {
   }
 }
 
+// Returns none if the row wasn't measured.
+fn Options.hung_row(self, planned: Plan) -> HungRow? {
+  lengths = match (@tied, @timed) {
+    (none, none) => return none
+    (some(tied), _) => tied.lengths
+    (none, some(timed)) => timed.lengths(planned)
+  }
+
+  is_glued = glue_by_conker(@glued, @diameters.size)
+  HungRow { lengths, is_glued, is_timed: @timed is not none }
+}
+
 // What to retie, if the row was measured.
 fn Options.tuning(self, planned: Plan) -> Tuning? {
   // No conker that any --glued names has its string changed.
   claim if succeeds and result is some(tuned) {
     every given in @glued {
-      every number in given.numbers { tuned.retied[number - 1] == tuned.hung[number - 1] }
+      every number in given.numbers { tuned.retied[number - 1] == tuned.hung.lengths[number - 1] }
     }
   }
 
-  glued = numbers_in(@glued).map(number => number - 1)
-  if @tied is some(tied) { return Tuning(planned, tied.lengths, glued) }
-  Tuning(planned, (try @timed).lengths(planned), glued, is_timed: true)
+  if @hung_row(planned) is some(hung) { Tuning(planned, hung) } else { none }
 }
 
 fn advice(refusal: Refusal) -> LogLine {

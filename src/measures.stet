@@ -3,6 +3,14 @@ import ./pendulum
 import ./plan { Conker, Plan, room_for_string }
 import ./setup { Length, Mm }
 
+// The row as it hangs, with an entry for each conker. Tied, Timed and Glued are just what's typed,
+// and the rest of the program sees only this.
+pub data HungRow {
+  lengths: List<Length>,
+  is_glued: List<Bool>,
+  is_timed: Bool,  // Whether the lengths were worked out from timings.
+} where is_glued.size == lengths.size
+
 // A list has commas between its entries. Returns none if any of them can't be read.
 fn read_list<T>(text: Str, read_entry: fn(Str) -> T?) -> List<T>? {
   var entries = List<T>()
@@ -68,6 +76,18 @@ pub fn numbers_in(glued: [Glued]) -> List<Int> { glued.flat_map(given => given.n
 // This is asked twice, since two mistakes each have their own message. A repeat within one --glued
 // is refused as that's read. A repeat across several can't be seen until all of them have been.
 pub fn has_repeat(numbers: [Int]) -> Bool { Set.of(numbers).size < numbers.size }
+
+// For each conker in a row of `count`, whether any --glued names it.
+pub fn glue_by_conker(glued: [Glued], count: Size) -> List<Bool> {
+  claim result.size == count
+  claim every given in glued {
+    every number in given.numbers { 1 <= number <= count and result[number - 1] }
+  }
+
+  var is_glued = List.filled(count, false)
+  for number in numbers_in(glued) { is_glued[number - 1] = true }
+  is_glued
+}
 
 // Conkers are numbered from 1, as on the cutting list.
 pub data NoSuchString { number: Int }

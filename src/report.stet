@@ -93,9 +93,9 @@ fn what_to_retie(tuned: Tuning) -> Text {
 
 // What the advice takes on trust, and only the family can check.
 fn cautions(tuned: Tuning) -> Text {
-  var lines = if tuned.is_timed { swings_caution(tuned.plan) } else { "" }
-  for at, drift in motion.drifts(tuned.plan, tuned.hung) {
-    if tuned.glued.has(at) and is_far_from_ideal(drift) {
+  var lines = if tuned.hung.is_timed { swings_caution(tuned.plan) } else { "" }
+  for at, drift in motion.drifts(tuned.plan, tuned.hung.lengths) {
+    if tuned.hung.is_glued[at] and is_far_from_ideal(drift) {
       lines.add("Conker {at + 1} is glued and far from its ideal length. ")
       lines.add("Check its measurement before you retie.\n")
     }
@@ -120,8 +120,8 @@ fn instructions(tuned: Tuning) -> Text {
   for at, conker in tuned.plan.conkers {
     rows.push([
       "{at + 1}",
-      exact_text(tuned.hung[at]),
-      signed(motion.drift(tuned.plan, conker, tuned.hung[at])),
+      exact_text(tuned.hung.lengths[at]),
+      signed(motion.drift(tuned.plan, conker, tuned.hung.lengths[at])),
       exact_text(tuned.retied[at]),
       signed(motion.drift(tuned.plan, conker, tuned.retied[at])),
       tuned.instruction(at),
@@ -132,19 +132,19 @@ fn instructions(tuned: Tuning) -> Text {
 }
 
 fn outcome(tuned: Tuning) -> Text {
-  before = spread(tuned.plan, tuned.hung)
+  before = spread(tuned.plan, tuned.hung.lengths)
   after = spread(tuned.plan, tuned.retied)
 
   // Not every way is tried, so a row that ends out of tune may still have one.
   ending = if is_in_tune(after) {
     "The row is then in tune."
-  } else if tuned.glued.is_empty() {
+  } else if not tuned.hung.is_glued.has(true) {
     "No way was found to tune the row with this ruler. A finer one may help."
   } else {
     "No way was found to tune the row with this ruler and these glued strings."
   }
 
-  "Retie {tuned.moved().size} of {tuned.hung.size} strings. "
+  "Retie {tuned.moved().size} of {tuned.hung.lengths.size} strings. "
     + "The spread goes from {before.to_fixed(3)} to {after.to_fixed(3)} of a swing.\n"
     + "{ending}\n"
 }
@@ -155,7 +155,7 @@ fn verdicts(tuned: Tuning) -> Text {
     rows.push([
       event.at.label(),
       event.title(),
-      motion.verdict(event.pattern, motion.scatter(tuned.plan, tuned.hung, event)).name,
+      motion.verdict(event.pattern, motion.scatter(tuned.plan, tuned.hung.lengths, event)).name,
       motion.verdict(event.pattern, motion.scatter(tuned.plan, tuned.retied, event)).name,
     ])
   }

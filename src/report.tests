@@ -2,7 +2,7 @@
 import ./newton
 import ./pendulum
 import ./printed { Announcement, Cut, Retie }
-import ./samples { Family, Glue, Knots, garden, glued_clear_of_ground, hang }
+import ./samples { Family, Glue, Knots, garden, glued_clear_of_ground, hang, tune }
 import ./setup { Length, Mm, Setup }
 
 // How far a number can move when it's printed to this many places.
@@ -206,7 +206,7 @@ fn check_what_to_retie(given: Setup, hung: [Length], glued: [Int], report: Str) 
 test "what to retie follows from the lengths as hung" (family: Family, knots: Knots) {
   plan = Plan(family.setup()) catch _ { return }
   hung = hang(plan, knots)
-  check_what_to_retie(family.setup(), hung, [], text(plan, Tuning(plan, hung)))
+  check_what_to_retie(family.setup(), hung, [], text(plan, tune(plan, hung)))
 }
 
 test "what to retie follows from the glue too, which changes no cut and nothing as hung" (
@@ -217,7 +217,7 @@ test "what to retie follows from the glue too, which changes no cut and nothing 
   plan = Plan(family.setup()) catch _ { return }
   hung = hang(plan, knots)
   glued = glued_clear_of_ground(plan, hung, glue)
-  (report, unglued) = (text(plan, Tuning(plan, hung, glued)), text(plan, Tuning(plan, hung)))
+  (report, unglued) = (text(plan, tune(plan, hung, glued)), text(plan, tune(plan, hung)))
   check_what_to_retie(family.setup(), hung, glued, report)
 
   expect report.cut_text("WHAT TO RETIE").0 == unglued.cut_text("WHAT TO RETIE").0
@@ -237,7 +237,7 @@ test "glued strings are doubted from half a swing either way, in the conkers' or
     hung[at] = Mm.from_float(string else panic("it has a string"), :half_even) else panic("it fits")
   }
 
-  report = text(plan, Tuning(plan, hung, [8, 0, 3]))
+  report = text(plan, tune(plan, hung, [8, 0, 3]))
   expect report.count("far from its ideal length") == doubted
   check_what_to_retie(given, hung, [8, 0, 3], report)
 }
@@ -247,7 +247,7 @@ test "what to retie is added before any warning, and changes nothing else" (
   knots: Knots,
 ) {
   plan = Plan(family.setup()) catch _ { return }
-  (start, some(rest)) = text(plan, Tuning(plan, hang(plan, knots))).cut_text("\nWHAT TO RETIE\n")
+  (start, some(rest)) = text(plan, tune(plan, hang(plan, knots))).cut_text("\nWHAT TO RETIE\n")
     else panic("it has that section")
   warning = if rest.cut_text("\nWarning").1 is some(words) { "\nWarning{words}" } else { "" }
   expect start.ends_with("watch for a whole swing.\n") and start + warning == text(plan)

@@ -1,6 +1,8 @@
 // Setups for the tests to share.
+import ./measures { HungRow }
 import ./plan { Plan }
 import ./setup { Degrees, Length, Mm, Setup }
+import ./tuning { Tuning }
 
 pub fn garden() -> Setup {
   Setup {
@@ -98,4 +100,10 @@ pub fn glued_clear_of_ground(plan: Plan, hung: [Length], glue: Glue) -> List<Int
   given = plan.setup
   glued_positions(plan, glue)
     .filter(at => hung[at] + given.diameters[at] + given.clearance <= given.frame)
+}
+
+// Tunes a row whose lengths were measured, with glue on the strings at these positions.
+pub fn tune(plan: Plan, lengths: [Length], glued: [Int] = []) -> Tuning {
+  is_glued = List.filled_by(lengths.size, at => glued.has(at))
+  Tuning(plan, HungRow { lengths, is_glued, is_timed: false })
 }

@@ -1,24 +1,29 @@
 // Chooses which strings of a row to retie, and by how much.
+import ./measures { HungRow }
 import ./motion
 import ./pendulum
 import ./plan { Conker, Plan, room_for_string }
 import ./setup { Length, exact_text }
 
-// Each conker's length as it's hung now, and once it has been retied as told.
+// The row as it's hung now, and each conker's length once it has been retied as told.
 pub type Tuning {
   pub readonly plan: Plan,
-  pub readonly hung: List<Length>,
+  pub readonly hung: HungRow,
   pub readonly retied: List<Length>,
-  pub readonly glued: List<Int>,  // The positions of the strings that can't be retied.
-  pub readonly is_timed: Bool,    // Whether the lengths as hung were worked out from timings.
 }
-  claim @hung.size == @plan.conkers.size and @retied.size == @hung.size
-  claim can_be_retied(@plan, @hung, @retied)
+  claim @hung.lengths.size == @plan.conkers.size and @retied.size == @hung.lengths.size
+  claim can_be_retied(@plan, @hung.lengths, @retied)
   // A glued string ends just as it's hung.
-  claim every at in @glued { 0 <= at < @hung.size and @retied[at] == @hung[at] }
+  claim every at, is_glued in @hung.is_glued {
+    if is_glued { @retied[at] == @hung.lengths[at] }
+  }
   // Unless a string is too low, the spread never widens, and a row that's in tune is left alone.
-  claim if none_is_too_low(@plan, @hung) { not (spread(@plan, @retied) > spread(@plan, @hung)) }
-  claim if none_is_too_low(@plan, @hung) and spread(@plan, @hung) < 0.125 { @retied == @hung }
+  claim if none_is_too_low(@plan, @hung.lengths) {
+    not (spread(@plan, @retied) > spread(@plan, @hung.lengths))
+  }
+  claim if none_is_too_low(@plan, @hung.lengths) and spread(@plan, @hung.lengths) < 0.125 {
+    @retied == @hung.lengths
+  }
 
 spec fn clears_ground(plan: Plan, conker: Conker, string: Length) -> Bool {
   plan.setup.frame.units - string.units - conker.diameter.units >= plan.setup.clearance.units
@@ -27,6 +32,12 @@ spec fn clears_ground(plan: Plan, conker: Conker, string: Length) -> Bool {
 spec fn none_is_too_low(plan: Plan, lengths: [Length]) -> Bool {
   lengths.size == plan.conkers.size
     and every at, length in lengths { clears_ground(plan, plan.conkers[at], length) }
+}
+
+spec fn glued_strings_clear_ground(plan: Plan, hung: HungRow) -> Bool {
+  every at, length in hung.lengths {
+    if hung.is_glued[at] { clears_ground(plan, plan.conkers[at], length) }
+  }
 }
 
 // Every string moves by whole steps of the ruler, and ends clear of the ground.
@@ -39,66 +50,44 @@ spec fn can_be_retied(plan: Plan, hung: [Length], retied: [Length]) -> Bool {
 // Conkers are numbered from 1, as on the cutting list.
 pub data GluedTooLow { number: Int }
 
-pub fn Tuning.new(
-  take plan: Plan,
-  take hung: List<Length>,
-  take glued: List<Int> = [],
-  is_timed: Bool = false,
-) -> Tuning {
-  require hung.size == plan.conkers.size, glued.all(at => 0 <= at < hung.size)
-  claim if succeeds {
-    result.plan == old plan and result.hung == old hung and result.glued == old glued
-  }
+pub fn Tuning.new(take plan: Plan, take hung: HungRow) -> Tuning {
+  require hung.lengths.size == plan.conkers.size
+  claim if succeeds { result.plan == old plan and result.hung == old hung }
 
   // A row is refused if a glued string is too low, and for nothing else.
-  claim succeeds == every at in old glued {
-    clears_ground(old plan, (old plan).conkers[at], (old hung)[at])
-  }
+  claim succeeds == glued_strings_clear_ground(old plan, old hung)
 
-  // Such a string can be neither left nor shortened, so there's no advice to give.
+  refuse_low_glue(plan, hung)
+  retied = best_choice(plan, hung.lengths, hung.is_glued).lengths
+  Tuning { plan, hung, retied }
+}
+
+// A glued string that's too low can be neither left nor shortened, so there's no advice to give.
+fn refuse_low_glue(plan: Plan, hung: HungRow) {
+  require hung.lengths.size == plan.conkers.size
+  claim succeeds == glued_strings_clear_ground(plan, hung)
+
   for at, conker in plan.conkers {
-    if glued.has(at) and is_too_low(plan, conker, hung[at]) { fail GluedTooLow { number: at + 1 } }
-  }
-
-  is_glued = List.filled_by(hung.size, at => glued.has(at))
-
-  // The first choice keeps all that it can, and is only given up for a better one.
-  var best = choose(plan, hung, List.filled(hung.size, true))
-  spec first = best
-
-  // Only the ends of what's kept set the aim. Moving a string between them can't narrow the spread,
-  // so it's enough to try each range of drifts, and then to keep only what's glued.
-  drifts = motion.drifts(plan, hung)
-  for least in drifts {
-    invariant is_outcome(plan, hung, best) and is_no_worse(best, first)
-
-    for greatest in drifts {
-      if greatest < least { continue }
-      is_picked = List.filled_by(hung.size, at => is_glued[at] or least <= drifts[at] <= greatest)
-      other = choose(plan, hung, is_picked)
-      if other.is_better_than(best) { best = other }
+    if hung.is_glued[at] and is_too_low(plan, conker, hung.lengths[at]) {
+      fail GluedTooLow { number: at + 1 }
     }
   }
-
-  afresh = choose(plan, hung, is_glued)
-  if afresh.is_better_than(best) { best = afresh }
-  Tuning { plan, hung, retied: best.lengths, glued, is_timed }
 }
 
 // The positions of the strings to retie.
 pub fn Tuning.moved(self) -> List<Int> {
   claim every at: Int {
-    result.has(at) == (0 <= at < @hung.size and @retied[at] != @hung[at])
+    result.has(at) == (0 <= at < @hung.lengths.size and @retied[at] != @hung.lengths[at])
   }
 
-  List.filled_by(@hung.size, at => at).filter(at => @retied[at] != @hung[at])
+  List.filled_by(@hung.lengths.size, at => at).filter(at => @retied[at] != @hung.lengths[at])
 }
 
 // What to do to one conker's string, in the words of the list and the picture.
 pub fn Tuning.instruction(self, at: Int) -> Text {
-  if @glued.has(at) { return "leave, glued" }
+  if @hung.is_glued[at] { return "leave, glued" }
 
-  (now, wanted) = (@hung[at], @retied[at])
+  (now, wanted) = (@hung.lengths[at], @retied[at])
   if wanted == now { return "leave" }
   if wanted > now { return "lengthen by {exact_text(wanted - now)} mm" }
 
@@ -152,16 +141,50 @@ spec fn is_no_worse(choice: Choice, other: Choice) -> Bool {
   }
 }
 
+// Every string that's picked stays as it's hung, unless it's too low.
+spec fn keeps_picked(plan: Plan, hung: [Length], is_picked: [Bool], choice: Choice) -> Bool {
+  every at, length in hung {
+    if is_picked[at] and clears_ground(plan, plan.conkers[at], length) {
+      choice.lengths[at] == length
+    }
+  }
+}
+
+fn best_choice(plan: Plan, hung: [Length], is_glued: [Bool]) -> Choice {
+  require hung.size == plan.conkers.size, is_glued.size == hung.size
+  claim is_outcome(plan, hung, result)
+  claim keeps_picked(plan, hung, is_glued, result)
+  claim if none_is_too_low(plan, hung) { not (result.spread > spread(plan, hung)) }
+  claim if none_is_too_low(plan, hung) and spread(plan, hung) < 0.125 { result.lengths == hung }
+
+  // The first choice keeps all that it can, and is only given up for a better one.
+  var best = choose(plan, hung, List.filled(hung.size, true))
+  spec first = best
+
+  // Only the ends of what's kept set the aim. Moving a string between them can't narrow the spread,
+  // so it's enough to try each range of drifts, and then to keep only what's glued.
+  drifts = motion.drifts(plan, hung)
+  for least in drifts {
+    invariant is_outcome(plan, hung, best) and is_no_worse(best, first)
+
+    for greatest in drifts {
+      if greatest < least { continue }
+      is_picked = List.filled_by(hung.size, at => is_glued[at] or least <= drifts[at] <= greatest)
+      other = choose(plan, hung, is_picked)
+      if other.is_better_than(best) { best = other }
+    }
+  }
+
+  afresh = choose(plan, hung, is_glued)
+  if afresh.is_better_than(best) { afresh } else { best }
+}
+
 // Keeps the strings that are picked, unless they're too low, and moves the others toward them.
 fn choose(plan: Plan, hung: [Length], is_picked: [Bool]) -> Choice {
   require hung.size == plan.conkers.size, is_picked.size == hung.size
   claim is_outcome(plan, hung, result)
   claim if none_is_too_low(plan, hung) and not is_picked.has(false) { result.lengths == hung }
-  claim every at, length in hung {
-    if is_picked[at] and clears_ground(plan, plan.conkers[at], length) {
-      result.lengths[at] == length
-    }
-  }
+  claim keeps_picked(plan, hung, is_picked, result)
 
   is_kept = List.filled_by(
     hung.size,

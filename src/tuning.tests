@@ -1,4 +1,4 @@
-import ./samples { Family, Glue, Knots, garden, glued_clear_of_ground, glued_positions, hang }
+import ./samples { Family, Glue, Knots, garden, glued_clear_of_ground, glued_positions, hang, tune }
 import ./setup { Mm, Setup }
 import ./timetable
 
@@ -72,7 +72,7 @@ test "the strings to retie are those that trying every choice finds" (
   given = family.setup()
   plan = Plan(Setup { ..given, diameters: copy given.diameters.first_items(6) }) catch _ { return }
   hung = hang(plan, knots)
-  expect Tuning(plan, hung).retied == retie_by_model(plan, hung)
+  expect tune(plan, hung).retied == retie_by_model(plan, hung)
 }
 
 // Conkers of one size on one ruler's marks have drifts that tie exactly.
@@ -82,7 +82,7 @@ test "every row of three twins near their marks is retied as the slow model says
   for steps in 0..7 * 7 * 7 {
     hung =
       List.filled_by(3, at => Length(plan.conkers[at].cut + ruler * (steps / 7.pow(at) % 7 - 3)))
-    expect Tuning(plan, hung).retied == retie_by_model(plan, hung)
+    expect tune(plan, hung).retied == retie_by_model(plan, hung)
   }
 }
 
@@ -95,7 +95,7 @@ test "the strings to retie are the best of the choices that keep every glued one
   plan = Plan(Setup { ..given, diameters: copy given.diameters.first_items(6) }) catch _ { return }
   hung = hang(plan, knots)
   glued = glued_clear_of_ground(plan, hung, glue)
-  expect Tuning(plan, hung, glued).retied == retie_by_model(plan, hung, glued)
+  expect tune(plan, hung, glued).retied == retie_by_model(plan, hung, glued)
 }
 
 test "three twins near their marks, glued in any way, are retied as the slow model says" {
@@ -106,7 +106,7 @@ test "three twins near their marks, glued in any way, are retied as the slow mod
     hung =
       List.filled_by(3, at => Length(plan.conkers[at].cut + ruler * (steps / 5.pow(at) % 5 - 2)))
     glued = glued_clear_of_ground(plan, hung, glue)
-    expect Tuning(plan, hung, glued).retied == retie_by_model(plan, hung, glued)
+    expect tune(plan, hung, glued).retied == retie_by_model(plan, hung, glued)
   }
 }
 
@@ -114,10 +114,10 @@ test "a glued string may just keep the clearance, but is refused if it's any lon
   plan = Plan(garden())
   var hung = plan.cuts()
   hung[1] = 560
-  expect Tuning(plan, hung, [1]).retied[1] == 560
+  expect tune(plan, hung, [1]).retied[1] == 560
   hung[1] = 560.000001
-  expect Tuning(plan, hung, [1]) fails GluedTooLow { number: 2 }
-  expect Tuning(plan, hung, [0, 2]).moved() == [1]
+  expect tune(plan, hung, [1]) fails GluedTooLow { number: 2 }
+  expect tune(plan, hung, [0, 2]).moved() == [1]
 }
 
 test "of two lengths that are equally near the aim, the shorter is taken" {
@@ -166,16 +166,20 @@ test "choices rank by tune or spread, then by moves, then by aim" {
   expect is_preferred(better, worse) and not is_preferred(worse, better)
 }
 
+fn glued_in(tuning: Tuning) -> List<Int> {
+  List.filled_by(tuning.retied.size, at => at).filter(at => tuning.hung.is_glued[at])
+}
+
 fn check_no_harm(tuning: Tuning) {
-  plan = tuning.plan
+  (plan, hung) = (tuning.plan, tuning.hung.lengths)
   positions = List.filled_by(plan.conkers.size, at => at)
   expect positions.all(at => keeps_clear(plan.setup, at, tuning.retied[at]))
-  expect tuning.glued.all(at => tuning.retied[at] == tuning.hung[at])
+  expect glued_in(tuning).all(at => tuning.retied[at] == hung[at])
 
-  (before, after) = (spread(plan, tuning.hung), spread(plan, tuning.retied))
-  if positions.all(at => keeps_clear(plan.setup, at, tuning.hung[at])) {
+  (before, after) = (spread(plan, hung), spread(plan, tuning.retied))
+  if positions.all(at => keeps_clear(plan.setup, at, hung[at])) {
     expect after <= before
-    if before < 0.125 { expect tuning.retied == tuning.hung }
+    if before < 0.125 { expect tuning.retied == hung }
   }
 
   if after < 0.125 {
@@ -187,9 +191,9 @@ fn check_no_harm(tuning: Tuning) {
 
 test "retying does no harm, and neither does retying again" (family: Family, knots: Knots) {
   plan = Plan(family.setup()) catch _ { return }
-  tuning = Tuning(plan, hang(plan, knots))
+  tuning = tune(plan, hang(plan, knots))
   check_no_harm(tuning)
-  check_no_harm(Tuning(plan, tuning.retied))
+  check_no_harm(tune(plan, tuning.retied))
 }
 
 test "a glued row is retied without harm, or its first glued string that's too low is named" (
@@ -200,19 +204,19 @@ test "a glued row is retied without harm, or its first glued string that's too l
   plan = Plan(family.setup()) catch _ { return }
   (hung, glued) = (hang(plan, knots), glued_positions(plan, glue))
   if glued.first_where(at => not keeps_clear(plan.setup, at, hung[at])) is some(low) {
-    expect Tuning(plan, hung, glued.reversed()) fails GluedTooLow(named) and named.number == low + 1
+    expect tune(plan, hung, glued.reversed()) fails GluedTooLow(named) and named.number == low + 1
   }
 
   sound = glued_clear_of_ground(plan, hung, glue)
-  tuning = Tuning(plan, hung, sound)
-  expect tuning.glued == sound
+  tuning = tune(plan, hung, sound)
+  expect glued_in(tuning) == sound
   check_no_harm(tuning)
-  check_no_harm(Tuning(plan, tuning.retied, glued))
+  check_no_harm(tune(plan, tuning.retied, glued))
 }
 
 test "any lengths at all are retied without harm" (given: Setup, lengths: [Length; 5]) {
   plan = Plan(given) catch _ { return }
-  check_no_harm(Tuning(plan, List.filled_by(plan.conkers.size, at => lengths[at % 5])))
+  check_no_harm(tune(plan, List.filled_by(plan.conkers.size, at => lengths[at % 5])))
 }
 
 // The shared drift puts the row across a whole or a half swing, where a scatter wraps around.
@@ -222,5 +226,5 @@ test "a row that's only just in tune is left alone, and loses no pattern" {
   var hung = plan.conkers.map(conker => nearest_length(plan, conker, 1, common))
   hung[odd_one] = nearest_length(plan, plan.conkers[odd_one], 1, common + 0.1249999)
   expect 0.1249998 < spread(plan, hung) < 0.125
-  check_no_harm(Tuning(plan, hung))
+  check_no_harm(tune(plan, hung))
 }

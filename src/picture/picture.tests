@@ -1,6 +1,6 @@
 import ../printed
 import ../report
-import ../samples { Family, Glue, Knots, garden, glued_clear_of_ground, hang }
+import ../samples { Family, Glue, Knots, garden, glued_clear_of_ground, hang, tune }
 import ../setup { Setup }
 import ./drawn { check_panel_swings, fields, numbers, panel_in }
 
@@ -36,7 +36,7 @@ test "the tuned panels swing the printed lengths, beside the ideal rings" (
   knots: Knots,
 ) {
   plan = Plan(family.setup()) catch _ { return }
-  check_swings_printed_lengths(Tuning(plan, hang(plan, knots)))
+  check_swings_printed_lengths(tune(plan, hang(plan, knots)))
 }
 
 test "the tuned panels are added before all is let go, and change nothing else" (
@@ -45,7 +45,7 @@ test "the tuned panels are added before all is let go, and change nothing else" 
 ) {
   plan = Plan(family.setup()) catch _ { return }
   (_, some(plain)) = svg(plan).cut('\n') else panic("the first line has the picture's size")
-  (_, some(tuned)) = svg(plan, Tuning(plan, hang(plan, knots))).cut('\n')
+  (_, some(tuned)) = svg(plan, tune(plan, hang(plan, knots))).cut('\n')
     else panic("the first line has the picture's size")
   ending = plain.find_bytes("\n<style>\n.swing") else panic("it ends by letting go")
   expect tuned.starts_with(plain[..ending]) and tuned.ends_with(plain[ending..])
@@ -59,7 +59,7 @@ test "the tuned panels share a scale, which fits every conker that isn't too low
 ) {
   given = family.setup()
   plan = Plan(given) catch _ { return }
-  picture = svg(plan, Tuning(plan, hang(plan, knots)))
+  picture = svg(plan, tune(plan, hang(plan, knots)))
   zoom = zoom_in(panel_in(picture, "hung"))
   for shown in [panel_in(picture, "hung"), panel_in(picture, "retied")] {
     expect zoom_in(shown) == zoom
@@ -77,7 +77,7 @@ test "a string that's far too low shrinks nothing" {
   plan = Plan(Setup { ..garden(), angle: each(25, 90) })
   var hung = plan.cuts()
   hung[4] = each(4150, 1_000_000_000_000)
-  picture = svg(plan, Tuning(plan, hung))
+  picture = svg(plan, tune(plan, hung))
   (as_hung, rounded) = (panel_in(picture, "hung"), panel_in(picture, "rounded"))
   expect zoom_in(as_hung) == zoom_in(rounded)
   expect numbers(as_hung, "--reach: ", "px")[..9] == numbers(rounded, "--reach: ", "px")[..9]
@@ -103,7 +103,7 @@ test "only \"As hung\" marks the conkers to retie, with the list's words" (
   knots: Knots,
 ) {
   plan = Plan(family.setup()) catch _ { return }
-  check_marks(Tuning(plan, hang(plan, knots)))
+  check_marks(tune(plan, hang(plan, knots)))
 }
 
 test "a glued row's picture swings the list's lengths, and marks its strings to retie" (
@@ -113,7 +113,7 @@ test "a glued row's picture swings the list's lengths, and marks its strings to 
 ) {
   plan = Plan(family.setup()) catch _ { return }
   hung = hang(plan, knots)
-  tuned = Tuning(plan, hung, glued_clear_of_ground(plan, hung, glue))
+  tuned = tune(plan, hung, glued_clear_of_ground(plan, hung, glue))
   check_swings_printed_lengths(tuned)
   check_marks(tuned)
 }

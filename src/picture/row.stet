@@ -17,7 +17,7 @@ pub fn Row.planned(plan: Plan, strings: Strings) -> Row {
 }
 
 pub fn Row.as_hung(tuned: Tuning) -> Row {
-  Row { ..tied_row(tuned, tuned.hung), marked: tuned.moved() }
+  Row { ..tied_row(tuned, tuned.hung.lengths), marked: tuned.moved() }
 }
 
 pub fn Row.retied(tuned: Tuning) -> Row { tied_row(tuned, tuned.retied) }
@@ -29,7 +29,7 @@ fn tied_row(tuned: Tuning, lengths: [Length]) -> Row {
   var conkers = List<Swinger>(), to_fit = both_rows(plan)
   for at, conker in plan.conkers {
     conkers.push(motion.tied(plan, conker, lengths[at]))
-    for length in [tuned.hung[at], tuned.retied[at]] {
+    for length in [tuned.hung.lengths[at], tuned.retied[at]] {
       if not is_too_low(plan, conker, length) { to_fit.push(motion.tied(plan, conker, length)) }
     }
   }
