@@ -10,11 +10,11 @@ import json
 import math
 import os
 import re
-import shutil
 import subprocess
-import sys
 from fractions import Fraction
-from xml.etree import ElementTree
+
+from program import run
+from screen import skip_without_chromium
 
 RELEASE, CYCLE = 52.5, 30.5
 SIZES = ["31.5", "30", "35.25", "28", "31", "33.3", "29", "34"]
@@ -90,7 +90,7 @@ def newton(string, diameter, seconds):
 
 def play(svg, moments):
     with open("page.html", "w", encoding="utf-8") as page:
-        page.write(f"<!doctype html><meta charset=utf-8><body>{svg}")
+        page.write(f"<!doctype html><meta charset=utf-8><body>{svg.decode()}")
         page.write(f"<script>const moments = {moments};{PROBE}</script>")
     browser = ["chromium", "--headless", "--no-sandbox", "--user-data-dir=profile", "--dump-dom"]
     dom = subprocess.check_output(
@@ -142,14 +142,10 @@ def check_none_is_squashed(fixed_strokes, seconds):
         assert math.dist((a, b), (d, -c)) < 1e-6 * math.hypot(a, b), (seconds, shape, (a, b, c, d))
 
 
-if not shutil.which("chromium"):
-    with open(os.environ["SKIP_FILE"], "w") as reason:
-        reason.write("Chromium isn't installed")
-    sys.exit(0)
+skip_without_chromium()
 
 arguments = f"--frame 700 --angle {RELEASE} --cycle {CYCLE}s --ruler 5 {' '.join(SIZES)}"
-report = subprocess.check_output([os.environ["PROGRAM"], *arguments.split()], encoding="utf-8")
-ElementTree.parse("conkers.svg")  # A browser shows nothing of a file that isn't well-formed XML.
+report, svg = run(arguments)
 
 cutting_list, timetable = report.split("WHAT TO WATCH FOR")
 conkers = [(float(cut), float(size))
@@ -158,8 +154,7 @@ events = re.findall(r"^ +([\d/]+) .* \d\.\d{3}  (.*)$", timetable, re.M)
 assert (len(conkers), len(events)) == (8, 9), report
 
 moments = [float(Fraction(at) * CYCLE) for at, _ in events]
-with open("conkers.svg", encoding="utf-8") as svg:
-    poses = play(svg.read(), moments)
+poses = play(svg, moments)
 
 for seconds, (_, in_step), pose in zip(moments, events, poses, strict=True):
     rounded, ideal = pose["rounded"], pose["ideal"]["angles"]
@@ -183,12 +178,10 @@ for seconds, (_, in_step), pose in zip(moments, events, poses, strict=True):
 # No string that fits is longer than the plan's first, so all four panels have one scale.
 hung = [cut + slip for (cut, _), slip in zip(conkers, [-9, 0, 11.5, 900, -20, 0.25, 3, -7])]
 arguments += " --tied " + ",".join(map(str, hung))
-report = subprocess.check_output([os.environ["PROGRAM"], *arguments.split()], encoding="utf-8")
-ElementTree.parse("conkers.svg")
+report, svg = run(arguments)
 printed = re.findall(r"^ +\d+ +(\S+) +\S+ +(\S+) +\S+  (?:leave|shorten|lengthen)", report, re.M)
 assert [float(length) for length, _ in printed] == hung, report
-with open("conkers.svg", encoding="utf-8") as svg:
-    poses = play(svg.read(), moments)
+poses = play(svg, moments)
 
 for seconds, pose in zip(moments, poses, strict=True):
     check_none_is_squashed(pose["fixed_strokes"], seconds)

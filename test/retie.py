@@ -3,36 +3,17 @@
 
 It also checks that the panels as hung and as retied play in time with the others.
 """
-import os
 import re
-import shutil
-import subprocess
-import sys
 
-from painted import PAUSE, check_plays_as_one_however_it_arrives
-from screen import Screen
+from playback import check_plays_as_one_however_it_arrives
+from program import GARDEN, show
+from screen import Screen, is_inside, skip_without_chromium
 
-GARDEN = "--frame 600 --cycle 40s --ruler 1.5875 32 30 35 28 31 33 29 34 30 27 32 31"
+IN_INCHES = f"{GARDEN} --ruler 1.5875"
 NEAR = "553,510,474,441,{},384,357,336.5,314,297,275,263"
 
 # All twelve have to be retied, and the words for each are as long as they can be.
 LONGEST = ",".join(["999999999999.999999"] * 12)
-
-BOXES = """
-return [...document.querySelectorAll("%s")]
-  .map(shape => ({...shape.getBoundingClientRect().toJSON(), text: shape.textContent}));
-"""
-
-
-def show(screen, arguments):
-    report = subprocess.check_output([os.environ["PROGRAM"], *arguments.split()], encoding="utf-8")
-    screen.open("conkers.svg")
-    return report
-
-
-def is_inside(inner, outer):
-    return (outer["left"] <= inner["left"] < inner["right"] <= outer["right"]
-            and outer["top"] <= inner["top"] < inner["bottom"] <= outer["bottom"])
 
 
 def check_instructions(screen, arguments, count):
@@ -40,13 +21,12 @@ def check_instructions(screen, arguments, count):
     told = re.findall(r"^ +(\d+) .*  ((?:shorten|lengthen) .*)$", report, re.M)
     assert len(told) == count, report
 
-    screen.run(PAUSE % 0)
-    [card], lines, lanes, numbers, conkers = [screen.run(BOXES % f"#hung {selector}") for selector in
+    screen.pause(0)
+    [card], lines, lanes, numbers, conkers = [screen.boxes(f"#hung {selector}") for selector in
         [".card", ".instruction text", ".lane", "text[y='84']", ".sway use"]]
     assert [line["text"] for line in lines] == [f"Conker {at}: {what}" for at, what in told], lines
 
-    width, height = screen.size
-    assert is_inside(card, {"left": 0, "top": 0, "right": width, "bottom": height}), card
+    assert is_inside(card, screen.window_box()), card
     for above, line in zip([lanes[0], *lines], lines):
         assert is_inside(line, card) and line["top"] >= above["bottom"], (line, above, card)
         assert line["height"] >= 14, line
@@ -58,11 +38,12 @@ def check_instructions(screen, arguments, count):
 
 def check_low_string_stays_in_its_view(screen, angle, length):
     """Outside the view from the end, it's painted just as if that string weren't there."""
-    show(screen, f"{GARDEN} --angle {angle} --tied {NEAR.format(length)}")
-    [card], [grass] = [screen.run(BOXES % f"#hung {selector}") for selector in [".card", ".grass"]]
-    screen.run(PAUSE % 300)
+    show(screen, f"{IN_INCHES} --angle {angle} --tied {NEAR.format(length)}")
+    [card], [grass] = [screen.boxes(f"#hung {selector}") for selector in [".card", ".grass"]]
+    screen.pause(300)
     painted = screen.pixels()
-    screen.run("""document.querySelectorAll("#hung .swing:has(use)")[4].remove();""" + PAUSE % 300)
+    screen.run("""document.querySelectorAll("#hung .swing:has(use)")[4].remove();""")
+    screen.pause(300)
     without = screen.pixels()
 
     changed = [(x, y) for y, row in enumerate(painted) if row != without[y]
@@ -72,16 +53,12 @@ def check_low_string_stays_in_its_view(screen, angle, length):
         assert card["left"] <= x < card["right"] and card["top"] <= y < grass["bottom"], (length, x, y)
 
 
-if not shutil.which("chromium"):
-    with open(os.environ["SKIP_FILE"], "w") as reason:
-        reason.write("Chromium isn't installed")
-    sys.exit(0)
-
+skip_without_chromium()
 with Screen() as screen:
-    check_instructions(screen, f"{GARDEN} --angle 25 --tied {NEAR.format(407)}", 6)
-    check_instructions(screen, f"{GARDEN} --angle 90 --tied {LONGEST}", 12)
+    check_instructions(screen, f"{IN_INCHES} --angle 25 --tied {NEAR.format(407)}", 6)
+    check_instructions(screen, f"{IN_INCHES} --angle 90 --tied {LONGEST}", 12)
     for angle, length in [(25, 4070), (90, 700), (25, "1e12")]:
         check_low_string_stays_in_its_view(screen, angle, length)
 
-    low = "--ruler 1 --tied 553,510,474,441,1e12,384,357,336.5,3140,297,275,263"
-    check_plays_as_one_however_it_arrives(screen, f"{GARDEN} --angle 25 {low}", 20)
+    low = "--tied 553,510,474,441,1e12,384,357,336.5,3140,297,275,263"
+    check_plays_as_one_however_it_arrives(screen, f"{GARDEN} {low}", 20)

@@ -2,13 +2,22 @@
 import base64
 import json
 import os
+import shutil
 import socket
 import struct
 import subprocess
+import sys
 import threading
 import time
 import zlib
 from xml.etree import ElementTree
+
+
+def skip_without_chromium():
+    if not shutil.which("chromium"):
+        with open(os.environ["SKIP_FILE"], "w") as reason:
+            reason.write("Chromium isn't installed")
+        sys.exit(0)
 
 
 class Screen:
@@ -73,9 +82,35 @@ class Screen:
                            awaitPromise=True, returnByValue=True)
         return answer["result"].get("value")
 
+    def pause(self, ms):
+        """Stops every animation at this moment, and waits until that's painted."""
+        self.run("""
+          for (const animation of document.getAnimations()) {
+            animation.pause();
+            animation.currentTime = %f;
+          }
+          await new Promise(painted => requestAnimationFrame(() => requestAnimationFrame(painted)));
+          """ % ms)
+
+    def boxes(self, selector):
+        """Where each of these shapes is laid out, and its text."""
+        return self.run("""
+          return [...document.querySelectorAll(%s)]
+            .map(shape => ({...shape.getBoundingClientRect().toJSON(), text: shape.textContent}));
+          """ % json.dumps(selector))
+
+    def window_box(self):
+        width, height = self.size
+        return {"left": 0, "top": 0, "right": width, "bottom": height}
+
     def pixels(self):
         """What's on the screen now, as rows of (red, green, blue)."""
         return read_png(base64.b64decode(self.call("Page.captureScreenshot")["data"]), *self.size)
+
+
+def is_inside(inner, outer):
+    return (outer["left"] <= inner["left"] < inner["right"] <= outer["right"]
+            and outer["top"] <= inner["top"] < inner["bottom"] <= outer["bottom"])
 
 
 def send_slowly(server, pieces):
