@@ -18,6 +18,7 @@ from screen import skip_without_chromium
 
 RELEASE, CYCLE = 52.5, 30.5
 SIZES = ["31.5", "30", "35.25", "28", "31", "33.3", "29", "34"]
+ROW = f"--frame 700 --angle {RELEASE} --cycle {CYCLE}s --ruler 5 {' '.join(SIZES)}"
 
 # For each moment, this reads the string's angle from the end, and the conker's offset from above.
 # It also reads where each shape is in its panel, once the styles have moved it.
@@ -98,9 +99,9 @@ def play(svg, moments):
     return json.loads(re.search("<body>(.*?)\n?</body>", dom, re.S)[1])
 
 
-def check_swings(panel, released, conkers, seconds):
-    for at, (length, size) in enumerate(conkers):
-        expected = newton(length, size, seconds)
+def check_swings(panel, released, lengths, seconds):
+    for at, (length, size) in enumerate(zip(lengths, SIZES, strict=True)):
+        expected = newton(length, float(size), seconds)
         assert abs(panel["angles"][at] - expected) < 0.05, (seconds, at, expected, panel)
 
         out = math.sin(math.radians(expected)) / math.sin(math.radians(RELEASE))
@@ -142,52 +143,80 @@ def check_none_is_squashed(fixed_strokes, seconds):
         assert math.dist((a, b), (d, -c)) < 1e-6 * math.hypot(a, b), (seconds, shape, (a, b, c, d))
 
 
-skip_without_chromium()
-
-arguments = f"--frame 700 --angle {RELEASE} --cycle {CYCLE}s --ruler 5 {' '.join(SIZES)}"
-report, svg = run(arguments)
-
-cutting_list, timetable = report.split("WHAT TO WATCH FOR")
-conkers = [(float(cut), float(size))
-           for size, cut in re.findall(r"^ +\d+ +([\d.]+) +\d+ +\S+ +(\d+) ", cutting_list, re.M)]
-events = re.findall(r"^ +([\d/]+) .* \d\.\d{3}  (.*)$", timetable, re.M)
-assert (len(conkers), len(events)) == (8, 9), report
-
-moments = [float(Fraction(at) * CYCLE) for at, _ in events]
-poses = play(svg, moments)
-
-for seconds, (_, in_step), pose in zip(moments, events, poses, strict=True):
-    rounded, ideal = pose["rounded"], pose["ideal"]["angles"]
-    assert len(rounded["angles"]) == len(ideal) == len(conkers)
-    check_swings(rounded, poses[0]["rounded"], conkers, seconds)
-
-    check_timeline(pose["timeline"], seconds, moments)
-    check_none_is_squashed(pose["fixed_strokes"], seconds)
+def check_ringed_panel(panel, released, ideal, lengths, seconds):
+    """The panel swings these lengths, and its rings are on the ideal panel's conkers."""
+    assert len(panel["angles"]) == len(SIZES)
+    check_swings(panel, released, lengths, seconds)
     for view in ["end", "above"]:
-        for panel in ["ideal", "rounded"]:
-            check_strings(pose[panel][view], view == "above", (seconds, panel, view))
-        check_rings(rounded[view]["rings"], pose["ideal"][view]["conkers"], (seconds, view))
+        where = (seconds, lengths, view)
+        check_strings(panel[view], view == "above", where)
+        check_rings(panel[view]["rings"], ideal[view]["conkers"], where)
+
+
+def check_ideal_panel(panel, in_step, seconds):
+    angles = panel["angles"]
+    assert len(angles) == len(SIZES)
+    for view in ["end", "above"]:
+        check_strings(panel[view], view == "above", (seconds, "ideal", view))
 
     if in_step == "all":
-        assert all(abs(angle - RELEASE) < 0.01 for angle in ideal), (seconds, ideal)
+        assert all(abs(angle - RELEASE) < 0.01 for angle in angles), (seconds, angles)
     elif in_step != "none":
         for group in in_step.split("|"):
-            angles = [ideal[int(number) - 1] for number in group.split()]
-            assert max(angles) - min(angles) < 0.01, (seconds, group, ideal)
+            together = [angles[int(number) - 1] for number in group.split()]
+            assert max(together) - min(together) < 0.01, (seconds, group, angles)
 
-# No string that fits is longer than the plan's first, so all four panels have one scale.
-hung = [cut + slip for (cut, _), slip in zip(conkers, [-9, 0, 11.5, 900, -20, 0.25, 3, -7])]
-arguments += " --tied " + ",".join(map(str, hung))
-report, svg = run(arguments)
-printed = re.findall(r"^ +\d+ +(\S+) +\S+ +(\S+) +\S+  (?:leave|shorten|lengthen)", report, re.M)
-assert [float(length) for length, _ in printed] == hung, report
-poses = play(svg, moments)
 
-for seconds, pose in zip(moments, poses, strict=True):
-    check_none_is_squashed(pose["fixed_strokes"], seconds)
-    for panel, released, lengths in zip(pose["tuned"], poses[0]["tuned"], zip(*printed), strict=True):
-        row = [(float(length), float(size)) for length, size in zip(lengths, SIZES, strict=True)]
-        check_swings(panel, released, row, seconds)
-        for view in ["end", "above"]:
-            check_strings(panel[view], view == "above", (seconds, lengths, view))
-            check_rings(panel[view]["rings"], pose["ideal"][view]["conkers"], (seconds, view))
+def read_cuts(report):
+    cutting_list, _ = report.split("WHAT TO WATCH FOR")
+    cuts = re.findall(r"^ +\d+ +[\d.]+ +\d+ +\S+ +(\d+) ", cutting_list, re.M)
+    assert len(cuts) == 8, report
+    return [float(cut) for cut in cuts]
+
+
+def read_timetable(report):
+    """Each pattern's time in seconds, and who is in step then."""
+    _, timetable = report.partition("WHAT TO RETIE")[0].split("WHAT TO WATCH FOR")
+    events = re.findall(r"^ +([\d/]+) .* \d\.\d{3}  (.*)$", timetable, re.M)
+    assert len(events) == 9, report
+    return [float(Fraction(at) * CYCLE) for at, _ in events], [in_step for _, in_step in events]
+
+
+def read_reties(report):
+    """The lengths as hung, and as retied."""
+    lines = re.findall(r"^ +\d+ +(\S+) +\S+ +(\S+) +\S+  (?:leave|shorten|lengthen)", report, re.M)
+    return [float(hung) for hung, _ in lines], [float(retied) for _, retied in lines]
+
+
+def check_planned_row():
+    report, svg = run(ROW)
+    cuts = read_cuts(report)
+    moments, groupings = read_timetable(report)
+    poses = play(svg, moments)
+    for seconds, in_step, pose in zip(moments, groupings, poses, strict=True):
+        check_ideal_panel(pose["ideal"], in_step, seconds)
+        check_ringed_panel(pose["rounded"], poses[0]["rounded"], pose["ideal"], cuts, seconds)
+        check_timeline(pose["timeline"], seconds, moments)
+        check_none_is_squashed(pose["fixed_strokes"], seconds)
+
+
+def check_measured_row():
+    # No string that fits is longer than the plan's first, so all four panels have one scale.
+    slips = [-9, 0, 11.5, 900, -20, 0.25, 3, -7]
+    tied = [cut + slip for cut, slip in zip(read_cuts(run(ROW).report), slips, strict=True)]
+    report, svg = run(f"{ROW} --tied {','.join(map(str, tied))}")
+    hung, retied = read_reties(report)
+    assert hung == tied, report
+
+    moments, _ = read_timetable(report)
+    poses = play(svg, moments)
+    for seconds, pose in zip(moments, poses, strict=True):
+        check_none_is_squashed(pose["fixed_strokes"], seconds)
+        panels = zip(pose["tuned"], poses[0]["tuned"], [hung, retied], strict=True)
+        for panel, released, lengths in panels:
+            check_ringed_panel(panel, released, pose["ideal"], lengths, seconds)
+
+
+skip_without_chromium()
+check_planned_row()
+check_measured_row()
