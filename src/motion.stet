@@ -39,12 +39,12 @@ pub fn swinger(plan: Plan, conker: Conker, strings: Strings) -> Swinger {
       diameter: conker.diameter,
       period: plan.setup.cycle.float_seconds() / F64(conker.swings),
     }
-    :rounded => tied(plan, conker, conker.cut)
+    :rounded => swinger_on(plan, conker, conker.cut)
   }
 }
 
 // A conker on a string of any length, which sets its timing.
-pub fn tied(plan: Plan, conker: Conker, string: Length) -> Swinger {
+pub fn swinger_on(plan: Plan, conker: Conker, string: Length) -> Swinger {
   period = pendulum.period(F64(string), F64(conker.diameter), plan.setup.radians())
   Swinger { string, diameter: conker.diameter, period }
 }
@@ -53,7 +53,7 @@ pub fn tied(plan: Plan, conker: Conker, string: Length) -> Swinger {
 pub fn drift(plan: Plan, conker: Conker, string: Length) -> F64 {
   proved require plan.conkers.has(conker)
 
-  plan.setup.cycle.float_seconds() / tied(plan, conker, string).period - F64(conker.swings)
+  plan.setup.cycle.float_seconds() / swinger_on(plan, conker, string).period - F64(conker.swings)
 }
 
 pub fn drifts(plan: Plan, lengths: [Length]) -> List<F64> {

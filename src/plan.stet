@@ -55,7 +55,7 @@ pub fn Plan.new(take setup: Setup) -> Plan {
   var conkers = List<Conker>()
   first_swings = fewest_swings(setup)
   for at, diameter in setup.diameters {
-    match hang(setup, diameter, first_swings + at) {
+    match solve_string(setup, diameter, first_swings + at) {
       :fits(conker) => conkers.push(conker)
       // Any slower row is too long for the frame, and any faster one is shorter still.
       :too_short => fail Refusal.string_too_short(at + 1)
@@ -92,15 +92,15 @@ fn fewest_swings(setup: Setup) -> Int {
 // A big conker may hang lower than a small one before it, so this looks at the whole row.
 fn has_long_string(setup: Setup, first_swings: Int) -> Bool {
   for at, diameter in setup.diameters {
-    if hang(setup, diameter, first_swings + at) is :too_long { return true }
+    if solve_string(setup, diameter, first_swings + at) is :too_long { return true }
   }
 
   false
 }
 
-type Hanging = fits(Conker) | too_long | too_short
+type Solution = fits(Conker) | too_long | too_short
 
-fn hang(setup: Setup, diameter: Length, swings: Int) -> Hanging {
+fn solve_string(setup: Setup, diameter: Length, swings: Int) -> Solution {
   claim if result is :fits(conker) {
     conker.diameter == diameter
       and conker.swings == swings

@@ -10,8 +10,8 @@ import ./tuning { Tuning, is_in_tune, spread }
 pub fn text(plan: Plan, tuned: Tuning? = none) -> Text {
   proved require if tuned is some(found) { found.plan == plan }
 
-  claim if air.warning(plan.setup.angle) is some((problem, advice)) {
-    result.ends_with("\n{problem}\n{advice}\n")
+  claim if air.warning(plan.setup.angle) is some((problem, remedy)) {
+    result.ends_with("\n{problem}\n{remedy}\n")
   }
 
   // This is the clearance that every conker in a Plan is proved to keep.
@@ -21,8 +21,8 @@ pub fn text(plan: Plan, tuned: Tuning? = none) -> Text {
 
   var list = ["{plan.setup.summary()}.\n", cutting_list(plan), what_to_watch(plan)].join("\n")
   if tuned is some(found) { list.add("\n{what_to_retie(found)}") }
-  (problem, advice) = air.warning(plan.setup.angle) else return list
-  "{list}\n{problem}\n{advice}\n"
+  (problem, remedy) = air.warning(plan.setup.angle) else return list
+  "{list}\n{problem}\n{remedy}\n"
 }
 
 fn cutting_list(plan: Plan) -> Text {

@@ -32,8 +32,8 @@ pub fn svg(plan: Plan, tuned: Tuning? = none) -> Text {
   proved require if tuned is some(found) { found.plan == plan }
 
   var warning: Html = "", top = 0
-  if air.warning(plan.setup.angle) is some((problem, advice)) {
-    warning = banner(problem, advice)
+  if air.warning(plan.setup.angle) is some((problem, remedy)) {
+    warning = banner(problem, remedy)
     top = -banner_height
   }
 
@@ -64,12 +64,12 @@ pub fn svg(plan: Plan, tuned: Tuning? = none) -> Text {
 }
 
 // The picture grows upward to hold this. Below the title, a big conker could swing into it.
-fn banner(problem: Str, advice: Str) -> Html {
+fn banner(problem: Str, remedy: Str) -> Html {
   """
     <g id="warning" transform="translate(0 {-banner_height})">
     <rect width="1000" height="{banner_height}" fill="#a82e1f"/>
     <text x="500" y="28" style="font-size: 19px; fill: #fff">{problem}</text>
-    <text x="500" y="53" style="font-size: 19px; fill: #fff">{advice}</text>
+    <text x="500" y="53" style="font-size: 19px; fill: #fff">{remedy}</text>
     </g>
     """
 }

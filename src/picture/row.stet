@@ -17,20 +17,22 @@ pub fn Row.planned(plan: Plan, strings: Strings) -> Row {
 }
 
 pub fn Row.as_hung(tuned: Tuning) -> Row {
-  Row { ..tied_row(tuned, tuned.hung.lengths), marked: tuned.moved() }
+  Row { ..row_with_lengths(tuned, tuned.hung.lengths), marked: tuned.moved() }
 }
 
-pub fn Row.retied(tuned: Tuning) -> Row { tied_row(tuned, tuned.retied) }
+pub fn Row.retied(tuned: Tuning) -> Row { row_with_lengths(tuned, tuned.retied) }
 
 // A string that's too low may be of any length, so fitting it could shrink the rest to nothing.
 // It's cropped instead.
-fn tied_row(tuned: Tuning, lengths: [Length]) -> Row {
+fn row_with_lengths(tuned: Tuning, lengths: [Length]) -> Row {
   plan = tuned.plan
   var conkers = List<Swinger>(), to_fit = both_rows(plan)
   for at, conker in plan.conkers {
-    conkers.push(motion.tied(plan, conker, lengths[at]))
+    conkers.push(motion.swinger_on(plan, conker, lengths[at]))
     for length in [tuned.hung.lengths[at], tuned.retied[at]] {
-      if not is_too_low(plan, conker, length) { to_fit.push(motion.tied(plan, conker, length)) }
+      if not is_too_low(plan, conker, length) {
+        to_fit.push(motion.swinger_on(plan, conker, length))
+      }
     }
   }
 
