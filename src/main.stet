@@ -1,13 +1,11 @@
 import cli
 import io
-import ./measures {
-  Glued, HungRow, NoSuchString, Tied, Timed, glue_by_conker, has_repeat, numbers_in,
-}
+import ./measures { Glued, HungRow, Tied, Timed, glue_by_conker, has_repeat, numbers_in }
 import ./picture/picture
-import ./plan { Plan, Refusal }
+import ./plan { Plan }
 import ./report
 import ./setup { Cycle, Diameters, Gap, Length, Release, Setup }
-import ./tuning { GluedTooLow, Tuning }
+import ./tuning { Tuning }
 
 // Plans a pendulum wave of conkers. Saves an animation of it, and prints the cutting list.
 data Options {
@@ -82,14 +80,6 @@ fn Options.tuning(self, planned: Plan) -> Tuning? {
   if @hung_row(planned) is some(hung) { Tuning(planned, hung) } else { none }
 }
 
-fn advice(refusal: Refusal) -> LogLine {
-  match refusal {
-    :conker_too_big(number) => "conker {number} leaves no room for a string under this frame"
-    :string_too_short(number) => "conker {number}'s string would be too short to measure. Try a longer cycle, a taller frame, a finer ruler, or fewer or smaller conkers"
-    :cycle_too_long => "the cycle has too many swings to count. Try a shorter one"
-  }
-}
-
 // Whether standard output goes to this file. A pipe or a terminal doesn't count.
 fn is_printing_to(path: Path) -> Bool {
   is_file = io.stat(path)?.kind == :file
@@ -112,16 +102,8 @@ fn main() -> u8 {
   claim if result == 0 { cli.report called or io.write_stdout returned _ }
 
   options = cli.read<Options>("conkers") catch e { return cli.report(e) }
-  planned = Plan(options.setup()) catch e { return io.report(1, "conkers: {advice(e)}") }
-  tuned = options.tuning(planned) catch e {
-    problem: LogLine = match e {
-      NoSuchString(conker) =>
-        "no string gives conker {conker.number} that time. Check that it's for all of its swings"
-      GluedTooLow(conker) => "conker {conker.number} is glued, but hangs too low to keep the clearance. Check its measurement, or try a taller frame or a smaller clearance"
-    }
-
-    return io.report(1, "conkers: {problem}")
-  }
+  planned = Plan(options.setup()) catch e { return io.report(1, "conkers: {e}") }
+  tuned = options.tuning(planned) catch e { return io.report(1, "conkers: {e}") }
 
   path: Path = options.svg?.path() else "conkers.svg"
 

@@ -35,7 +35,7 @@ pub fn saved_picture() -> Text {
 test "the command plans for just the numbers that were typed" (family: Family) with scenarios {
   given = family.setup()
   planned = Plan(given) catch e {
-    check_refused(command_line(given), 1, "{advice(e)}")
+    check_refused(command_line(given), 1, "{e}")
     return
   }
 

@@ -92,6 +92,12 @@ pub fn glue_by_conker(glued: [Glued], count: Size) -> List<Bool> {
 // Conkers are numbered from 1, as on the cutting list.
 pub data NoSuchString { number: Int }
 
+pub NoSuchString is Shown {
+  fn text(self) -> LogLine {
+    "no string gives conker {@number} that time. Check that it's for all of its swings"
+  }
+}
+
 // The lengths as hung.
 pub fn Timed.lengths(self, plan: Plan) -> List<Length> {
   require @timings.size == plan.conkers.size

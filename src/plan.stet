@@ -44,6 +44,16 @@ spec fn is_on_nearest_mark(ruler: Length, conker: Conker) -> Bool {
 // Conkers are numbered from 1, as on the cutting list.
 pub type Refusal = conker_too_big(number: Int) | string_too_short(number: Int) | cycle_too_long
 
+pub Refusal is Shown {
+  fn text(self) -> LogLine {
+    match self {
+      :conker_too_big(number) => "conker {number} leaves no room for a string under this frame"
+      :string_too_short(number) => "conker {number}'s string would be too short to measure. Try a longer cycle, a taller frame, a finer ruler, or fewer or smaller conkers"
+      :cycle_too_long => "the cycle has too many swings to count. Try a shorter one"
+    }
+  }
+}
+
 // A row whose first string is the longest that fits, since the ruler's error matters least then.
 pub fn Plan.new(take setup: Setup) -> Plan {
   claim if succeeds { result.setup == old setup }

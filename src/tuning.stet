@@ -50,6 +50,12 @@ spec fn can_be_retied(plan: Plan, hung: [Length], retied: [Length]) -> Bool {
 // Conkers are numbered from 1, as on the cutting list.
 pub data GluedTooLow { number: Int }
 
+pub GluedTooLow is Shown {
+  fn text(self) -> LogLine {
+    "conker {@number} is glued, but hangs too low to keep the clearance. Check its measurement, or try a taller frame or a smaller clearance"
+  }
+}
+
 pub fn Tuning.new(take plan: Plan, take hung: HungRow) -> Tuning {
   require hung.lengths.size == plan.conkers.size
   claim if succeeds { result.plan == old plan and result.hung == old hung }
