@@ -1,6 +1,7 @@
 import cli
 import io
 import ./measures { Glued, HungRow, Tied, Timed, glue_by_conker, has_repeat, numbers_in }
+import ./output
 import ./picture/picture
 import ./plan { Plan }
 import ./report
@@ -80,12 +81,6 @@ fn Options.tuning(self, planned: Plan) -> Tuning? {
   if @hung_row(planned) is some(hung) { Tuning(planned, hung) } else { none }
 }
 
-// Whether standard output goes to this file. A pipe or a terminal doesn't count.
-fn is_printing_to(path: Path) -> Bool {
-  is_file = io.stat(path)?.kind == :file
-  is_file and io.is_same_file(path, "/dev/stdout")
-}
-
 fn main() -> u8 {
   // A list is only printed once the animation of that very plan has been saved.
   claim before io.write_stdout(printed) {
@@ -106,18 +101,7 @@ fn main() -> u8 {
   tuned = options.tuning(planned) catch e { return io.report(1, "conkers: {e}") }
 
   path: Path = options.svg?.path() else "conkers.svg"
-
-  // Saving replaces the file, so a list that's going there would be lost. If the system can't say
-  // where the list is going, that's no reason to refuse.
-  is_shared = is_printing_to(path) catch _ { false }
-  if is_shared {
-    return io.report(
-      3,
-      "conkers: can't save the animation: the cutting list is being printed to the same file",
-    )
-  }
-
-  io.save(path, picture.svg(planned, tuned)) catch e {
+  output.save_animation(path, planned, tuned) catch e {
     return io.report(3, "conkers: can't save the animation: {e}")
   }
 
