@@ -6,11 +6,18 @@ import ../pendulum
 import ../plan { Plan }
 import ../setup { exact_text }
 import ./keyframes
+import ./layout { panel_width, top_to_bar }
 import ./row { Row }
 
 // The room to draw in, in pixels.
 const half_width = 220.0
 const height = 270.0
+
+// The grass goes on below that room, so that it shows even when the ground is at the very bottom.
+const grass_bottom = height + 12.0
+
+// A cropped string stops this far inside its panel, so that it doesn't cover the card's outline.
+const crop_inset = 1
 
 // Every conker is let go from the same angle, so they differ only in how fast they play this.
 pub fn animation(plan: Plan) -> Html {
@@ -48,8 +55,10 @@ pub fn draw(plan: Plan, shown: Row) -> Html {
 
 // A picture with a cropped row needs this once. It runs from the top of a panel to below the grass.
 pub fn crop() -> Html {
+  width = panel_width - 2 * crop_inset
+  above_bar = top_to_bar - crop_inset
   """
-    <clipPath id="crop"><rect x="-234" y="-67" width="468" height="{67.0 + height + 12.0}"/></clipPath>
+    <clipPath id="crop"><rect x="{-width / 2}" y="{-above_bar}" width="{width}" height="{F64(above_bar) + grass_bottom}"/></clipPath>
     """
 }
 
@@ -74,7 +83,7 @@ fn frame(ground: F64) -> Html {
 
   if ground > height + 1.0 { return legs }
   """
-    {legs}<rect class="grass" x="-225" y="{ground}" width="450" height="{height + 12.0 - ground}" rx="5"/>
+    {legs}<rect class="grass" x="-225" y="{ground}" width="450" height="{grass_bottom - ground}" rx="5"/>
     """
 }
 

@@ -9,6 +9,7 @@ import ../motion { Strings }
 import ../plan { Plan }
 import ../tuning { Tuning }
 import ./end_view
+import ./layout { margin, page_width, panel_width, top_to_bar }
 import ./row { Row }
 import ./timeline
 import ./top_view
@@ -19,9 +20,17 @@ const look: Html = embed "look.html"
 // would otherwise let each conker go as soon as it had read it.
 const let_go: Html = embed "let_go.html"
 
+// These sizes are in pixels.
+const left_middle = margin + panel_width / 2
+const right_middle = page_width - left_middle
+
 const banner_height = 68
 const panel_height = 534
+
+// The instructions in "As hung" keep clear of the lanes above them, and the card's edge below.
 const line_height = 25
+const gap_above_instructions = 8
+const gap_below_instructions = 10
 
 // From the top of the title to the bottom of the timeline.
 const planned_height = 812
@@ -40,21 +49,21 @@ pub fn svg(plan: Plan, tuned: Tuning? = none) -> Text {
   var retying: Html = "", bottom = planned_height
   if tuned is some(found) {
     retying = tuned_panels(found)
-    bottom += hung_height(found) + 20
+    bottom += hung_height(found) + margin
   }
 
   page: Html = """
-    <svg xmlns="http://www.w3.org/2000/svg" viewBox="0 {top} 1000 {bottom - top}">
+    <svg xmlns="http://www.w3.org/2000/svg" viewBox="0 {top} {page_width} {bottom - top}">
     <title>Conkers in a pendulum wave</title>
     {look}
     {end_view.animation(plan)}
     {top_view.animations(plan)}
     <rect width="100%" height="100%" fill="#f6ecd9"/>{warning}
-    <text class="title" x="500" y="42">Conkers in a pendulum wave</text>
-    <text x="500" y="66">{plan.setup.summary()}</text>
-    <g id="ideal" transform="translate(255 84)">{planned_panel(plan, :ideal)}</g>
-    <g id="rounded" transform="translate(745 84)">{planned_panel(plan, :rounded)}</g>
-    <g transform="translate(20 642)">{timeline.draw(plan)}</g>{retying}
+    <text class="title" x="{page_width / 2}" y="42">Conkers in a pendulum wave</text>
+    <text x="{page_width / 2}" y="66">{plan.setup.summary()}</text>
+    <g id="ideal" transform="translate({left_middle} 84)">{planned_panel(plan, :ideal)}</g>
+    <g id="rounded" transform="translate({right_middle} 84)">{planned_panel(plan, :rounded)}</g>
+    <g transform="translate({margin} 642)">{timeline.draw(plan)}</g>{retying}
     {let_go}
     </svg>
 
@@ -67,9 +76,9 @@ pub fn svg(plan: Plan, tuned: Tuning? = none) -> Text {
 fn banner(problem: Str, remedy: Str) -> Html {
   """
     <g id="warning" transform="translate(0 {-banner_height})">
-    <rect width="1000" height="{banner_height}" fill="#a82e1f"/>
-    <text x="500" y="28" style="font-size: 19px; fill: #fff">{problem}</text>
-    <text x="500" y="53" style="font-size: 19px; fill: #fff">{remedy}</text>
+    <rect width="{page_width}" height="{banner_height}" fill="#a82e1f"/>
+    <text x="{page_width / 2}" y="28" style="font-size: 19px; fill: #fff">{problem}</text>
+    <text x="{page_width / 2}" y="53" style="font-size: 19px; fill: #fff">{remedy}</text>
     </g>
     """
 }
@@ -88,22 +97,25 @@ fn tuned_panels(tuned: Tuning) -> Html {
   retied = panel(tuned.plan, Row.retied(tuned), "Retied", about_rings)
   """
     {end_view.crop()}
-    <g id="hung" transform="translate(255 {planned_height})">{as_hung}{instructions(tuned)}</g>
-    <g id="retied" transform="translate(745 {planned_height})">{retied}</g>
+    <g id="hung" transform="translate({left_middle} {planned_height})">{as_hung}{instructions(tuned)}</g>
+    <g id="retied" transform="translate({right_middle} {planned_height})">{retied}</g>
     """
 }
 
 // "As hung" grows by a line for each string to retie, since a conker's lane has no room for words.
 fn hung_height(tuned: Tuning) -> Int {
   lines = tuned.moved().size
-  if lines == 0 { panel_height } else { panel_height + lines * line_height + 18 }
+  if lines == 0 { return panel_height }
+  instruction_top(lines) + gap_below_instructions
 }
+
+fn instruction_top(line: Int) -> Int { panel_height + gap_above_instructions + line * line_height }
 
 fn instructions(tuned: Tuning) -> List<Html> {
   var lines = List<Html>()
   for line, at in tuned.moved() {
     lines.push("""
-      <g class="instruction" transform="translate(0 {panel_height + 8 + line * line_height})">
+      <g class="instruction" transform="translate(0 {instruction_top(line)})">
       <rect x="-215" width="430" height="{line_height - 3}" rx="5" fill="{top_view.mark_color}"/>
       <text x="-205" y="16" style="font-size: 15px; text-anchor: start">Conker {at + 1}: {tuned.instruction(at)}</text>
       </g>
@@ -117,10 +129,10 @@ fn instructions(tuned: Tuning) -> List<Html> {
 // A panel's origin is the middle of its top edge.
 fn panel(plan: Plan, shown: Row, heading: Str, note: Str, height: Int = panel_height) -> Html {
   """
-    <rect class="card" x="-235" width="470" height="{height}" rx="10"/>
+    <rect class="card" x="{-panel_width / 2}" width="{panel_width}" height="{height}" rx="10"/>
     <text class="heading" y="28">{heading}</text>
     <text class="small" y="46">{note}</text>
-    <g transform="translate(0 68)">{end_view.draw(plan, shown)}</g>
+    <g transform="translate(0 {top_to_bar})">{end_view.draw(plan, shown)}</g>
     <text class="small" y="367">From above</text>
     <g transform="translate(0 438)">{top_view.draw(plan, shown)}</g>
     """

@@ -4,10 +4,11 @@ import markup
 import ../motion
 import ../plan { Plan }
 import ../timetable { Event }
+import ./layout { margin, page_width }
 import ./top_view
 
 // These sizes are in pixels. The longest timetable has 15 cards, which just fit.
-const width = 960.0
+const width = F64(page_width - 2 * margin)
 const card_width = 60.0
 const still_width = 52.0
 const still_reach = 15.0

@@ -15,6 +15,14 @@ const max_radius = 11.0
 // Conkers that are closer together than this have no room for their numbers.
 const label_width = 16.0
 
+// The numbers stand below the furthest that a conker swings.
+const label_baseline = 84.0
+
+// A lane has room for the biggest conker at the end of the widest swing, and for its number.
+const lane_top = -(max_reach + max_radius)
+const gap_below_label = 6.0
+const lane_bottom = label_baseline + gap_below_label
+
 pub const mark_color = "#ffd978"
 
 // How far out a conker is after this many swings, from 1 where it was let go to -1 opposite.
@@ -58,7 +66,9 @@ pub fn draw(plan: Plan, shown: Row) -> Html {
     }
 
     shapes.add(on_string(scale, shown.conkers[at]))
-    if scale.spacing >= label_width { shapes.add("<text class='small' y='84'>{at + 1}</text>") }
+    if scale.spacing >= label_width {
+      shapes.add("<text class='small' y='{label_baseline}'>{at + 1}</text>")
+    }
 
     places.push("<g transform='translate({across(scale, at)})'>{shapes}</g>\n")
   }
@@ -75,7 +85,7 @@ fn across(scale: Scale, at: Int) -> F64 {
 fn lane(scale: Scale, at: Int) -> Html {
   half = min(0.46 * scale.spacing, 1.5 * max_radius).round_to(3)
   """
-    <rect class="lane" transform="translate({across(scale, at)})" x="{-half}" y="-67" width="{2.0 * half}" height="157" rx="5" fill="{mark_color}"/>
+    <rect class="lane" transform="translate({across(scale, at)})" x="{-half}" y="{lane_top}" width="{2.0 * half}" height="{lane_bottom - lane_top}" rx="5" fill="{mark_color}"/>
 
     """
 }
