@@ -105,7 +105,8 @@ class Screen:
 
     def pixels(self):
         """What's on the screen now, as rows of (red, green, blue)."""
-        return read_png(base64.b64decode(self.call("Page.captureScreenshot")["data"]), *self.size)
+        shot = self.call("Page.captureScreenshot", optimizeForSpeed=True)
+        return read_png(base64.b64decode(shot["data"]), *self.size)
 
 
 def is_inside(inner, outer):
@@ -137,8 +138,11 @@ def read_png(png, width, height):
     rows, above = [], bytes(3 + 3 * width)
     for start in range(0, len(data), stride):
         method, row = data[start], bytearray(3) + data[start + 1:start + stride]
-        for i in range(3, len(row)):
-            row[i] = (row[i] + predict(method, row[i - 3], above[i], above[i - 3])) % 256
+        if method == 2:  # A fast screenshot's rows are like this, and can be read in one pass.
+            row = bytes([(change + up) % 256 for change, up in zip(row, above)])
+        else:
+            for i in range(3, len(row)):
+                row[i] = (row[i] + predict(method, row[i - 3], above[i], above[i - 3])) % 256
         rows.append(list(zip(row[3::3], row[4::3], row[5::3])))
         above = row
     return rows
