@@ -84,6 +84,12 @@ pub fn glue_by_conker(glued: [Glued], count: Size) -> List<Bool> {
     every number in given.numbers { 1 <= number <= count and result[number - 1] }
   }
 
+  claim every at in 0..count {
+    if result[at] {
+      any given in glued { given.numbers.has(at + 1) }
+    }
+  }
+
   var is_glued = List.filled(count, false)
   for number in numbers_in(glued) { is_glued[number - 1] = true }
   is_glued
